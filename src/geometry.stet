@@ -1,0 +1,67 @@
+// The center line of a track. Distances are in meters, with x to the east and y to the north.
+// Headings are in radians, counterclockwise from east.
+import math { pi, tau }
+import vectors { vec2 }
+
+pub type Point = vectors.Vec2<F64>
+
+pub data Pose { point: Point, heading: F64 }
+
+pub fn Pose.forward(self) -> Point { vec2(@heading.cos(), @heading.sin()) }
+
+pub fn Pose.turned(self, angle: F64) -> Pose {
+  Pose { point: @point, heading: normal_angle(@heading + angle) }
+}
+
+pub fn Pose.reversed(self) -> Pose { @turned(pi) }
+
+// Returns the same angle, between -pi and pi.
+pub fn normal_angle(angle: F64) -> F64 { angle - tau * (angle / tau).round() }
+
+// A straight or a circular arc. Its curvature is 1 / radius, and is positive to the left.
+pub data Segment { start: Pose, length: F64, curvature: F64 = 0.0 }
+
+pub fn Segment.pose_at(self, distance: F64) -> Pose {
+  turn = distance * @curvature
+  chord = if @curvature == 0.0 { distance } else { 2.0 * (turn / 2.0).sin() / @curvature }
+  point = @start.point + @start.turned(turn / 2.0).forward() * chord
+  Pose { point, heading: @start.turned(turn).heading }
+}
+
+pub fn Segment.end(self) -> Pose { @pose_at(@length) }
+
+pub fn Segment.reversed(self) -> Segment {
+  Segment { start: @end().reversed(), length: @length, curvature: -@curvature }
+}
+
+// Segments that follow each other. Each keeps its own position, so a chain never closes a gap.
+pub type Chain {
+  pub readonly segments: List<Segment>,
+  ends: List<F64>,  // how far along the chain each segment ends
+}
+
+pub fn Chain.new(take segments: List<Segment>) -> Chain {
+  require not segments.is_empty()
+
+  var ends = List<F64>(), total = 0.0
+  for segment in segments {
+    total += segment.length
+    ends.push(total)
+  }
+
+  Chain { segments, ends }
+}
+
+pub fn Chain.length(self) -> F64 { @ends[@ends.size - 1] }
+
+// The first and last segments stand for all that's beyond the chain's ends.
+fn Chain.index_at(self, distance: F64) -> Int {
+  @ends[..@ends.size - 1].partition_point(end => end < distance)
+}
+
+fn Chain.start_of(self, index: Int) -> F64 { @ends[index] - @segments[index].length }
+
+pub fn Chain.pose_at(self, distance: F64) -> Pose {
+  index = @index_at(distance)
+  @segments[index].pose_at(distance - @start_of(index))
+}
