@@ -1,0 +1,39 @@
+// Yards that several modules' tests share.
+import ./yard { Yard }
+import ./yard_file
+
+// These are four lines, so a sample's tracks begin on line 5.
+pub const settings = """
+  clearance 0.5
+  end-margin 3
+  car length 11 width 3.3 bogies 7
+  locomotive length 22 width 3.1 bogies 14
+  """
+
+pub fn yard_of(tracks: Str) -> Yard { yard_file.parse("{settings}\n{tracks}") }
+
+// Each end of the loop is an S of two equal arcs, which moves it 6.08 m to the side.
+pub const passing_loop = """
+  track Main at 0 0 heading 0
+    straight 50
+    switch W facing left radius 200 angle 10
+    straight 400
+    switch E trailing left radius 200 angle 10
+    straight 50
+  siding Loop from W locomotives 2
+    curve right radius 200 angle 10
+    straight adjustable
+    curve right radius 200 angle 10
+    join E
+  """
+
+// A siding that goes around and comes back into its own switch.
+pub const balloon = """
+  siding Balloon at 0 0 heading 0 locomotives 1
+    straight 80
+    switch B facing left radius 100 angle 30
+    straight 346.41
+    curve left radius 100 angle 210
+    straight adjustable
+    join B
+  """
