@@ -21,6 +21,8 @@ pub data Line {
   adjustable_length: Meters? = none,
 }
 
+pub fn Line.length(self) -> Meters { to_meters(@chain.length()) }
+
 pub type Terminus = open | buffer | switch(toe: Joint) | gap(Gap)
 
 // The place on a line where the segment with this index starts, and the one before it ends.

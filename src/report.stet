@@ -1,0 +1,53 @@
+// Puts the results into words.
+import unicode
+import ./layout { Gap, Layout, Line }
+import ./units { figure, to_meters }
+import ./yard { Yard }
+
+pub fn write(yard: Yard, layout: Layout) -> Text {
+  var sections: List<Text> = ["{yard.title}\n", track_table(layout)]
+  gaps = layout.lines.filter_map(line => gap_line(line))
+  if not gaps.is_empty() { sections.push(gaps.join("")) }
+  sections.join("\n")
+}
+
+fn track_table(layout: Layout) -> Text {
+  var rows: List<List<Text>> = [["Track", "Rails", "Adjustable straight", "End"]]
+  for line in layout.lines {
+    adjustable = if line.adjustable_length is some(length) { "{length} m" } else { "-" }
+    rows.push([line.name, "{line.length()} m", adjustable, describe_end(line)])
+  }
+
+  unicode.format_table(rows, [:left, :right, :right])
+}
+
+fn describe_end(line: Line) -> Text {
+  match line.end {
+    :open => "open"
+    :buffer => "buffer stop"
+    :switch(_) => "closed"
+    :gap(gap) => gap_size(gap)
+  }
+}
+
+fn gap_line(line: Line) -> Text? {
+  :gap(gap) = line.end else return none
+  "{line.name} {describe_gap(gap)}.\n"
+}
+
+pub fn gap_size(gap: Gap) -> Text { "GAP {figure(to_meters(gap.distance()))} m" }
+
+pub fn describe_gap(gap: Gap) -> Text {
+  along = describe_error(gap.overshoot(), " m", "too far", "short")
+  across = describe_error(gap.offset(), " m", "to the left", "to the right")
+  angle = describe_error(gap.angle().to_degrees(), "°", "askew to the left", "askew to the right")
+  errors = [along, across, angle].filter_map(error => error)
+  "misses switch {gap.switch_name}: it ends {errors.join(", ")}"
+}
+
+// Returns none for an amount that would print as 0.
+fn describe_error(amount: F64, unit: Str, if_positive: Str, if_negative: Str) -> Text? {
+  size = amount.abs().round_to(3)
+  if size == 0.0 { return none }
+  "{size}{unit} {if amount > 0.0 { if_positive } else { if_negative }}"
+}
