@@ -65,3 +65,21 @@ pub fn Chain.pose_at(self, distance: F64) -> Pose {
   index = @index_at(distance)
   @segments[index].pose_at(distance - @start_of(index))
 }
+
+// How much a part of a chain differs from one straight line. `step` and `kink` add up the small
+// misses, in position and in heading, where its segments meet.
+pub data Unevenness { max_curvature: F64, step: F64 = 0.0, kink: F64 = 0.0 }
+
+pub fn Chain.unevenness(self, from: F64, to: F64) -> Unevenness {
+  first = @index_at(from)
+  var found = Unevenness { max_curvature: @segments[first].curvature.abs() }
+  for index in first + 1..=@index_at(to) {
+    before = @segments[index - 1].end()
+    segment = @segments[index]
+    found.max_curvature = max(found.max_curvature, segment.curvature.abs())
+    found.step += (segment.start.point - before.point).length()
+    found.kink += normal_angle(segment.start.heading - before.heading).abs()
+  }
+
+  found
+}

@@ -1,0 +1,55 @@
+// The ground that a vehicle covers. Only its bogies follow the track, so on a curve its middle cuts
+// inside and its ends swing out. A vehicle's position is the distance along the track to its
+// middle.
+import vectors { vec2 }
+import ./fleet { Vehicle }
+import ./geometry { Chain }
+import ./rectangle { Rectangle }
+
+// Each round cuts the error by a factor of 7 or more, since no radius is less than a bogie spacing.
+const max_rounds = 10
+
+pub fn body_at(chain: Chain, vehicle: Vehicle, position: F64) -> Rectangle {
+  // The bogies are a fixed distance apart in a straight line, so they're further apart by rail.
+  spacing = F64(vehicle.bogie_spacing)
+  var reach = spacing / 2.0, rounds = 0
+  loop {
+    rear = chain.pose_at(position - reach).point
+    front = chain.pose_at(position + reach).point
+    chord = (front - rear).length()
+    if chord.is_near(spacing, 1e-6) or rounds == max_rounds {
+      half_size = vec2(F64(vehicle.length), F64(vehicle.width)) / 2.0
+      return Rectangle { center: (rear + front) / 2.0, axis: (front - rear) / chord, half_size }
+    }
+
+    reach += (spacing - chord) / 2.0
+    rounds += 1
+  }
+}
+
+// Returns a rectangle that holds the vehicle at every position from `from` to `to`. It's exact on a
+// straight, and on a curve it tightens as the two come together.
+pub fn swept_bounds(chain: Chain, vehicle: Vehicle, from: F64, to: F64) -> Rectangle {
+  first = body_at(chain, vehicle, from)
+  last = body_at(chain, vehicle, to)
+  axis = (first.axis + last.axis).normalize() else first.axis
+  [a, b, c, d] = first.corners()
+  [e, f, g, h] = last.corners()
+  Rectangle.around([a, b, c, d, e, f, g, h], axis).grown(max_stray(chain, vehicle, from, to))
+}
+
+// Returns how far a corner can stray from the straight line between its first and last places.
+//
+// A path of length h strays by at most h² / 8 times its second derivative. With a curvature of k,
+// the body's middle adds about k to that derivative. The body turns at a rate of up to k, which
+// changes by up to 2k over one bogie spacing, and both act on the arm from the middle to a corner.
+// Those terms hold for gentle curves, so they're doubled to cover the tightest.
+fn max_stray(chain: Chain, vehicle: Vehicle, from: F64, to: F64) -> F64 {
+  spacing = F64(vehicle.bogie_spacing)
+  arm = F64(vehicle.length).hypot(F64(vehicle.width)) / 2.0
+  track = chain.unevenness(from - spacing, to + spacing)
+  curvature = track.max_curvature
+  second_derivative = curvature + arm * curvature * (curvature + 2.0 / spacing)
+  at_joints = (track.step + track.kink * (to - from + spacing)) * (1.0 + arm / spacing)
+  2.0 * (second_derivative * (to - from).powi(2) / 8.0 + at_joints)
+}

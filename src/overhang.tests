@@ -1,0 +1,65 @@
+import ./geometry { Pose, Segment }
+import ./units
+
+const origin = Pose { point: vec2(0.0, 0.0), heading: 0.0 }
+const locomotive = Vehicle { length: 22, width: 3, bogie_spacing: 14 }
+
+test "on a circle, the middle cuts in and the ends swing out as the textbook says" {
+  radius = each(22.0, 100.0, 800.0)
+  circle = Chain([Segment { start: origin, length: 100.0, curvature: 1.0 / radius }])
+  body = body_at(circle, locomotive, 50.0)
+  hub = vec2(0.0, radius)
+  to_chord = (radius * radius - 7.0 * 7.0).sqrt()
+  expect body.distance_to(hub).is_near(to_chord - 1.5, 1e-5)
+  outermost = (to_chord + 1.5).hypot(11.0)
+  expect body.corners().count(corner => (corner - hub).length().is_near(outermost, 1e-5)) == 2
+}
+
+test "on a straight, a vehicle sweeps just its own width" {
+  bounds = swept_bounds(Chain([Segment { start: origin, length: 500.0 }]), locomotive, 20.0, 420.0)
+  expect (bounds.center - vec2(220.0, 0.0)).length() < 1e-9
+  expect (bounds.half_size - vec2(211.0, 1.5)).length() < 1e-9
+}
+
+type Short = Int where 1 <= it <= 22
+type Turn = Int where -2 <= it <= 2
+data Part { length: Short, turn: Turn, is_misaligned: Bool }
+
+// A turn of 2 is the tightest that's allowed for a vehicle of 22 m, and a misaligned part is as far
+// out as ends that meet can be.
+fn winding_track(parts: [Part]) -> Chain {
+  var segments: List<Segment> = [Segment { start: origin, length: 10.0 }]
+  for part in parts {
+    var start = segments[segments.size - 1].end()
+    if part.is_misaligned {
+      start.point += start.forward().perpendicular() * 0.005
+      start.heading += F64(0.01).to_radians()
+    }
+
+    segments.push(Segment { start, length: F64(part.length), curvature: F64(part.turn) / 44.0 })
+  }
+
+  Chain(segments)
+}
+
+test "the swept bounds hold the vehicle all the way, whatever its shape and the curves" (
+  parts: List<Part>,
+  width: Short,
+  bogie_spacing: Short,
+  start: Short,
+) {
+  chain = winding_track(parts)
+  vehicle = Vehicle {
+    length: 22,
+    width: units.Meters(width),
+    bogie_spacing: units.Meters(bogie_spacing),
+  }
+
+  for distance in [0.01, 0.3, 2.0, 9.0, 70.0] {
+    bounds = swept_bounds(chain, vehicle, F64(start), F64(start) + distance)
+    for step in 0..=40 {
+      body = body_at(chain, vehicle, F64(start) + distance * F64(step) / 40.0)
+      expect body.corners().all(corner => bounds.distance_to(corner) < 1e-5)
+    }
+  }
+}
