@@ -1,0 +1,91 @@
+// The ways that a vehicle can travel over each line. A vehicle that's leaving a line has one bogie
+// on the next, so a route goes on a little beyond both ends, by every way that the switches allow.
+import ./geometry { Chain, Pose, Segment }
+import ./layout { Joint, Layout }
+
+// The line starts `offset` meters along the chain.
+pub data Route { line: Size, chain: Chain, offset: F64 }
+
+// A segment as it's traveled, and the joint that it leads to.
+data Link { segment: Segment, to: Joint }
+
+type Network { links: Map<Joint, List<Link>> = Map() }
+
+// Each route reaches at least `overrun` meters beyond its line.
+pub fn all_routes(layout: Layout, overrun: F64) -> List<Route> {
+  network = Network(layout)
+  var routes = List<Route>()
+  for index, line in layout.lines {
+    segments = line.chain.segments
+    first = Walk { joint: shared_joint(layout, index, 0), pose: segments[0].start.reversed() }
+    last = Walk {
+      joint: shared_joint(layout, index, segments.size),
+      pose: segments[segments.size - 1].end(),
+    }
+
+    for before in network.walks(first, overrun) {
+      approach = before.segments.reversed().map(segment => segment.reversed())
+      for after in network.walks(last, overrun) {
+        chain = Chain(approach + segments + after.segments)
+        routes.push(Route { line: index, chain, offset: before.length })
+      }
+    }
+  }
+
+  routes
+}
+
+// A toe is a joint of two lines. It goes by its name in the line that has the switch.
+fn shared_joint(layout: Layout, line_index: Size, index: Size) -> Joint {
+  line = layout.lines[line_index]
+  if index == 0 and line.start is :switch(toe) { return toe }
+  if index == line.chain.segments.size and line.end is :switch(toe) { return toe }
+  Joint { line: line_index, index }
+}
+
+fn Network.new(layout: Layout) -> Network {
+  var network = Network {}
+  for line_index, line in layout.lines {
+    for index, segment in line.chain.segments {
+      start = shared_joint(layout, line_index, index)
+      end = shared_joint(layout, line_index, index + 1)
+      network.links.get_or_insert(start, []).push(Link { segment, to: end })
+      network.links.get_or_insert(end, []).push(Link { segment: segment.reversed(), to: start })
+    }
+  }
+
+  network
+}
+
+// Some track that has been followed, and where that has led.
+data Walk { joint: Joint, pose: Pose, segments: List<Segment> = [], length: F64 = 0.0 }
+
+fn Walk.then(self, link: Link) -> Walk {
+  Walk {
+    joint: link.to,
+    pose: link.segment.end(),
+    segments: @segments + [link.segment],
+    length: @length + link.segment.length,
+  }
+}
+
+// Returns each way to go on for `length` meters or more. Where the rails end, a walk goes straight.
+fn Network.walks(self, start: Walk, length: F64) -> List<Walk> {
+  var finished = List<Walk>(), pending: List<Walk> = [start]
+  while pending.pop() is some(walk) {
+    if walk.length >= length {
+      finished.push(walk)
+      continue
+    }
+
+    forward = walk.pose.forward()
+    var onward = @links[walk.joint].filter(link => link.segment.start.forward().dot(forward) > 0.0)
+    if onward.is_empty() {
+      onward.push(Link { segment: Segment { start: walk.pose, length }, to: walk.joint })
+    }
+
+    for link in onward { pending.push(walk.then(link)) }
+  }
+
+  finished
+}
