@@ -1,0 +1,196 @@
+// Finds where a parked vehicle would be too close to one that passes on another track.
+//
+// Nothing is sampled, so no narrow foul can slip between samples. A range of positions is clear
+// only if bounds on all that it covers are clear. Otherwise it's halved, and a range that's still
+// in doubt when it's tiny counts as fouling.
+import math { pi }
+import ./fleet { Fleet, Vehicle }
+import ./geometry { Chain }
+import ./layout { Layout }
+import ./limits { Foul }
+import ./overhang { swept_bounds }
+import ./rectangle { Rectangle }
+import ./routes { Route }
+import ./units { Meters, Span }
+
+const resolution: Meters = 0.01
+
+// Clearance is judged to the nearest millimeter, so tracks at exactly the least spacing are clear.
+const rounding_allowance = 0.0005
+
+// Between two fouling positions that are this close, all count as fouling. That saves searching the
+// inside of a foul a centimeter at a time.
+const bridged_distance: Meters = 1
+
+// Passages are kept for later steps of the search in parts of up to this many meters.
+const kept_length = 8.0
+
+// The passing vehicle, on the line with that index, that a parked one comes too close to.
+pub data Conflict { line: Size, parked: Rectangle, passing: Rectangle }
+
+// A foul, and what happens at each end of it.
+pub data Zone { foul: Foul, at_first: Conflict, at_last: Conflict }
+
+// A vehicle that runs along part of a route. Positions are from the start of the route's line.
+data Passage { route: Size, vehicle: Vehicle, from: F64, to: F64, bounds: Rectangle }
+
+// Every movement of every vehicle in the yard.
+pub type Traffic { routes: List<Route>, passages: List<Passage> = [] }
+
+// A vehicle is on a line for as long as either bogie is, but it can't pass a buffer stop.
+pub fn Traffic.new(layout: Layout, fleet: Fleet) -> Traffic {
+  // On the tightest curve, the bogies are 5% further apart by rail than their spacing.
+  overrun = 1.05 * F64(max(fleet.car.bogie_spacing, fleet.locomotive.bogie_spacing))
+  var traffic = Traffic { routes: routes.all_routes(layout, overrun) }
+  for index, route in traffic.routes {
+    line = layout.lines[route.line]
+    for vehicle in [fleet.car, fleet.locomotive] {
+      to_bogie = F64(vehicle.bogie_spacing) / 2.0
+      past_end = if line.end is :buffer { -F64(vehicle.length) / 2.0 } else { to_bogie }
+      to = line.chain.length() + past_end
+      if -to_bogie <= to {
+        traffic.passages.push(traffic.passage(index, vehicle, -to_bogie, to))
+      }
+    }
+  }
+
+  traffic
+}
+
+fn Traffic.passage(self, index: Size, vehicle: Vehicle, from: F64, to: F64) -> Passage {
+  route = @routes[index]
+  bounds = swept_bounds(route.chain, vehicle, route.offset + from, route.offset + to)
+  Passage { route: index, vehicle, from, to, bounds }
+}
+
+fn Traffic.halves(self, whole: Passage) -> [Passage; 2] {
+  middle = (whole.from + whole.to) / 2.0
+  [
+    @passage(whole.route, whole.vehicle, whole.from, middle),
+    @passage(whole.route, whole.vehicle, middle, whole.to),
+  ]
+}
+
+// Returns the zones, in order, where this vehicle would foul if it stood on the line.
+pub fn Traffic.fouling_zones(
+  self,
+  layout: Layout,
+  line: Size,
+  vehicle: Vehicle,
+  clearance: Meters,
+) -> List<Zone> {
+  chain = layout.lines[line].chain
+  search = Search {
+    traffic: self,
+    line,
+    chain,
+    vehicle,
+    clearance: F64(clearance) - rounding_allowance,
+    half_circle: pi / chain.unevenness(0.0, chain.length()).max_curvature,
+  }
+
+  var zones = List<Zone>()
+  positions = Span { start: 0, end: layout.lines[line].length() - vehicle.length }
+  if positions.end >= 0 { search.scan(positions, @passages, edit zones) }
+  zones
+}
+
+type Search {
+  traffic: read Traffic,
+  line: Size,
+  chain: read Chain,
+  vehicle: Vehicle,
+  clearance: F64,
+
+  // A balloon loop is its own next track. A line can't come back beside itself in less than this
+  // distance, so a vehicle that's nearer by rail is only ahead or behind.
+  half_circle: F64,
+}
+
+fn Search.scan(self, positions: Span, passages: [Passage], edit zones: List<Zone>) {
+  parked = @park(positions)
+  detail = F64(positions.length())
+  var nearby = List<Passage>()
+  for passage in passages {
+    @keep_nearby(parked, passage, max(detail, kept_length), edit nearby)
+  }
+
+  conflict = @find_conflict(parked, nearby, detail) else return
+  if positions.length() <= resolution {
+    return @add_zone(edit zones, positions, conflict, conflict)
+  }
+
+  if positions.length() <= bridged_distance
+      and @conflict_at(positions.start, nearby) is some(at_first)
+      and @conflict_at(positions.end, nearby) is some(at_last) {
+    return @add_zone(edit zones, positions, at_first, at_last)
+  }
+
+  middle = positions.start + positions.length().div(2, :down)
+  @scan(Span { start: positions.start, end: middle }, nearby, edit zones)
+  @scan(Span { start: middle, end: positions.end }, nearby, edit zones)
+}
+
+// The parked vehicle, anywhere in a range. As in a Passage, the positions are of its middle.
+data Parked { from: F64, to: F64, bounds: Rectangle }
+
+// As in a Foul, `positions` are those of the vehicle's nearer end.
+fn Search.park(self, positions: Span) -> Parked {
+  from = F64(positions.start) + F64(@vehicle.length) / 2.0
+  to = from + F64(positions.length())
+  Parked { from, to, bounds: swept_bounds(@chain, @vehicle, from, to) }
+}
+
+fn Search.may_conflict(self, parked: Parked, passage: Passage) -> Bool {
+  is_same_track = @traffic.routes[passage.route].line == @line
+    and max(passage.to - parked.from, parked.to - passage.from) < @half_circle
+  not is_same_track and parked.bounds.is_closer_than(@clearance, passage.bounds)
+}
+
+fn Search.keep_nearby(
+  self,
+  parked: Parked,
+  passage: Passage,
+  detail: F64,
+  edit nearby: List<Passage>,
+) {
+  if not @may_conflict(parked, passage) { return }
+  if passage.to - passage.from <= detail { return nearby.push(passage) }
+  for half in @traffic.halves(passage) { @keep_nearby(parked, half, detail, edit nearby) }
+}
+
+// Returns a conflict that can't be ruled out by cutting the passages into parts of `detail` meters.
+fn Search.find_conflict(self, parked: Parked, passages: [Passage], detail: F64) -> Conflict? {
+  for passage in passages {
+    if not @may_conflict(parked, passage) { continue }
+    if passage.to - passage.from <= max(detail, F64(resolution)) {
+      line = @traffic.routes[passage.route].line
+      return Conflict { line, parked: parked.bounds, passing: passage.bounds }
+    }
+
+    if @find_conflict(parked, @traffic.halves(passage), detail) is some(found) { return found }
+  }
+
+  none
+}
+
+fn Search.conflict_at(self, position: Meters, passages: [Passage]) -> Conflict? {
+  @find_conflict(@park(Span { start: position, end: position }), passages, 0.0)
+}
+
+fn Search.add_zone(
+  self,
+  edit zones: List<Zone>,
+  positions: Span,
+  at_first: Conflict,
+  at_last: Conflict,
+) {
+  if edit zones.last() is some(zone) and zone.foul.last == positions.start {
+    zone.foul.last = positions.end
+    zone.at_last = at_last
+    return
+  }
+
+  foul = Foul { first: positions.start, last: positions.end, vehicle_length: @vehicle.length }
+  zones.push(Zone { foul, at_first, at_last })
+}
