@@ -2,9 +2,9 @@
 import cli
 import io
 import system
-import ./layout
 import ./report
 import ./statement { Mistake }
+import ./survey { Survey }
 import ./yard_file
 
 const exit_faulty_yard: u8 = 1
@@ -35,12 +35,12 @@ fn run(options: Options) -> u8 {
     fail Failure { exit_code: exit_bad_input, message }
   }
 
-  laid = layout.lay_out(yard.tracks)
-  io.with_stdout(add => add(report.write(yard, laid))) catch e {
+  surveyed = Survey(yard)
+  io.with_stdout(add => add(report.write(surveyed))) catch e {
     fail Failure { exit_code: exit_lost_output, message: "the output is incomplete: {e}" }
   }
 
-  if laid.lines.any(line => line.end is :gap(_)) { exit_faulty_yard } else { 0 }
+  if surveyed.has_fault() { exit_faulty_yard } else { 0 }
 }
 
 fn main() -> u8 {

@@ -16,6 +16,9 @@ test "the report on a sound yard" with scenarios {
     Main   569.991 m                    -  open
     Loop   470.698 m            331.072 m  closed
 
+    Siding  Stopping limits   Usable  Capacity
+    Loop    39.3 to 431.4 m  392.1 m  31 cars + 2 locomotives
+
     """
   with_tool(() => {
     expect run_command("loop.yard") == CommandResult { stdout: expected }

@@ -1,12 +1,13 @@
 // Puts the results into words.
 import unicode
 import ./layout { Gap, Layout, Line }
-import ./units { figure, to_meters }
-import ./yard { Yard }
+import ./survey { Siding, Survey }
+import ./units { Span, figure, to_meters }
 
-pub fn write(yard: Yard, layout: Layout) -> Text {
-  var sections: List<Text> = ["{yard.title}\n", track_table(layout)]
-  gaps = layout.lines.filter_map(line => gap_line(line))
+pub fn write(survey: Survey) -> Text {
+  var sections: List<Text> = ["{survey.yard.title}\n", track_table(survey.layout)]
+  if not survey.sidings.is_empty() { sections.push(siding_table(survey)) }
+  gaps = survey.layout.lines.filter_map(line => gap_line(line))
   if not gaps.is_empty() { sections.push(gaps.join("")) }
   sections.join("\n")
 }
@@ -28,6 +29,35 @@ fn describe_end(line: Line) -> Text {
     :switch(_) => "closed"
     :gap(gap) => gap_size(gap)
   }
+}
+
+fn siding_table(survey: Survey) -> Text {
+  var rows: List<List<Text>> = [["Siding", "Stopping limits", "Usable", "Capacity"]]
+  for siding in survey.sidings {
+    rows.push([
+      survey.layout.lines[siding.line].name,
+      siding.limits.map(limits => describe_span(limits)) else "none",
+      siding.limits.map(limits => "{figure(limits.length())} m") else "-",
+      describe_capacity(siding),
+    ])
+  }
+
+  unicode.format_table(rows, [:left, :right, :right])
+}
+
+pub fn describe_span(span: Span) -> Text { "{figure(span.start)} to {figure(span.end)} m" }
+
+pub fn describe_capacity(siding: Siding) -> Text {
+  if siding.limits is none { return "0 cars (nowhere to stand clear)" }
+  cars = siding.capacity
+    else return "0 cars (no room for {siding.locomotives.with_noun("locomotive", "locomotives")})"
+  describe_consist(siding.locomotives, cars)
+}
+
+fn describe_consist(locomotives: Int, cars: Int) -> Text {
+  counted = cars.with_noun("car", "cars")
+  if locomotives == 0 { return counted }
+  "{counted} + {locomotives.with_noun("locomotive", "locomotives")}"
 }
 
 fn gap_line(line: Line) -> Text? {

@@ -35,6 +35,7 @@ siding Loop from W locomotives 2
 END
 expect_exit 0 "$PROGRAM" loop.yard
 expect_text out '331.072 m'
+expect_text out '31 cars + 2 locomotives'
 
 sed 's/adjustable/330/' loop.yard > gap.yard
 expect_exit 1 "$PROGRAM" - < gap.yard

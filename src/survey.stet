@@ -1,0 +1,88 @@
+// Works out all that the report and the plan show.
+import ./fleet { Count, Fleet }
+import ./fouling { Conflict, Traffic, Zone }
+import ./layout { Layout, Line }
+import ./limits
+import ./units { Meters, Span }
+import ./yard { Yard }
+
+pub data Survey { yard: Yard, layout: Layout, sidings: List<Siding> }
+
+pub data Siding {
+  line: Size,
+  locomotives: Count,
+  clear_stretches: List<Span>,
+  limits: Span?,   // none if there's nowhere for a car to stand
+  capacity: Int?,  // none if there's no room for the locomotives
+
+  // What would happen just beyond each limit. It's none where the end of the rails sets the limit.
+  before_start: Conflict?,
+  after_end: Conflict?,
+}
+
+pub fn Survey.new(take yard: Yard) -> Survey {
+  laid = layout.lay_out(yard.tracks)
+  traffic = Traffic(laid, yard.fleet)
+  var sidings = List<Siding>()
+  for index, line in laid.lines {
+    if line.role is :siding(locomotives) {
+      sidings.push(survey_siding(yard, laid, traffic, index, locomotives))
+    }
+  }
+
+  Survey { yard, layout: laid, sidings }
+}
+
+fn survey_siding(
+  yard: Yard,
+  laid: Layout,
+  traffic: Traffic,
+  line: Size,
+  locomotives: Count,
+) -> Siding {
+  vehicles = yard.fleet
+  zones = traffic.fouling_zones(laid, line, vehicles.car, yard.clearance)
+    + traffic.fouling_zones(laid, line, vehicles.locomotive, yard.clearance)
+  Siding(line, standing_room(laid.lines[line], yard.end_margin), zones, vehicles, locomotives)
+}
+
+// A train stops short of any end where the rails don't go on.
+fn standing_room(line: Line, end_margin: Meters) -> Span {
+  Span {
+    start: if line.start is :switch(_) { 0 } else { end_margin },
+    end: if line.end is :switch(_) { line.length() } else { line.length() - end_margin },
+  }
+}
+
+fn Siding.new(
+  line: Size,
+  room: Span,
+  zones: [Zone],
+  vehicles: Fleet,
+  locomotives: Count,
+) -> Siding {
+  // The capacity is measured between the very limits that are shown.
+  claim match result.limits {
+    some(span) => result.capacity == vehicles.capacity(span.length(), result.locomotives)
+    none => result.capacity is none
+  }
+
+  fouls = zones.map(zone => zone.foul)
+  found = limits.stopping_limits(room, fouls, vehicles.car.length)
+  Siding {
+    line,
+    locomotives,
+    clear_stretches: limits.clear_stretches(room, fouls, vehicles.car.length),
+    limits: found,
+    capacity: if found is some(span) {
+      vehicles.capacity(span.length(), locomotives)
+    } else {
+      none
+    },
+    before_start: zones.first_where(zone => found?.start == zone.foul.limit_after())?.at_last,
+    after_end: zones.first_where(zone => found?.end == zone.foul.limit_before())?.at_first,
+  }
+}
+
+// Whether the planner has something to put right.
+pub fn Survey.has_fault(self) -> Bool { @layout.lines.any(line => line.end is :gap(_)) }

@@ -1,0 +1,40 @@
+import ./samples { passing_loop, yard_of }
+
+fn only_siding(tracks: Str) -> Siding { Survey(yard_of(tracks)).sidings[0] }
+
+fn spur(length: Int) -> Text {
+  """
+    track Main at 0 0 heading 0
+      switch S facing right radius 100 angle 5
+      straight 400
+    siding Spur from S locomotives 2
+      straight {length}
+      buffer
+    """
+}
+
+test "a straight spur's limits are as worked out by hand" {
+  // A car's corner has to be 1.65 + 0.5 m from the main line, so its center line needs 3.794 m. The
+  // switch gives 0.381 m in 8.727 m, and the rest takes 3.413 / sin 5° = 39.162 m.
+  siding = only_siding(spur(300))
+  expect siding.limits == Span { start: 47.9, end: 305.7 }
+  expect siding.capacity == 19
+  expect siding.before_start?.line == 0 and siding.after_end is none
+}
+
+test "a short spur has no room for its locomotives, and a shorter one has no limits" {
+  short = only_siding(spur(60))
+  expect short.limits == Span { start: 47.9, end: 65.7 } and short.capacity is none
+  shorter = only_siding(spur(each(1, 50)))
+  expect shorter.limits is none and shorter.capacity is none
+}
+
+test "a siding that's connected to nothing keeps the margin at both ends" {
+  siding = only_siding("siding Alone at 0 0 heading 0 locomotives 0\nstraight 116")
+  expect siding.limits == Span { start: 3, end: 113 } and siding.capacity == 10
+}
+
+test "a siding that fails to close is measured as it lies" {
+  siding = only_siding(passing_loop.replace("adjustable\n  curve right radius 200 angle 10", "100"))
+  expect siding.limits?.end == 166.8
+}
