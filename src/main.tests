@@ -39,6 +39,18 @@ test "a gap is reported with its size and direction, and exits with 1" with scen
   })
 }
 
+test "a train gets a verdict, and exits with 1 if it doesn't fit" with scenarios {
+  (consist, exit_code, verdict) = each(
+    ("cars 31", 0, "46.4 to 431.4 m  fits, with 7.1 m to spare"),
+    ("cars 32", 1, "35.4 to 431.4 m  DOES NOT FIT: 3.9 m too long"),
+    ("cars 31 at 39", 1, "39 to 424 m  DOES NOT FIT: 0.3 m past a limit"),
+  )
+  with_tool(() => {
+    outcome = run_command("-", input: "{loop_yard}train Ore on Loop locomotives 2 {consist}")
+    expect outcome.exit_code == exit_code and outcome.stdout.ends_with("  {verdict}\n")
+  })
+}
+
 fn refusal(message: Str) -> CommandResult {
   CommandResult { exit_code: 2, stderr: "sidings: {message}\n" }
 }

@@ -2,11 +2,13 @@
 import unicode
 import ./layout { Gap, Layout, Line }
 import ./survey { Siding, Survey }
+import ./trains { Standing }
 import ./units { Span, figure, to_meters }
 
 pub fn write(survey: Survey) -> Text {
   var sections: List<Text> = ["{survey.yard.title}\n", track_table(survey.layout)]
   if not survey.sidings.is_empty() { sections.push(siding_table(survey)) }
+  if not survey.yard.trains.is_empty() { sections.push(train_table(survey)) }
   gaps = survey.layout.lines.filter_map(line => gap_line(line))
   if not gaps.is_empty() { sections.push(gaps.join("")) }
   sections.join("\n")
@@ -54,10 +56,35 @@ pub fn describe_capacity(siding: Siding) -> Text {
   describe_consist(siding.locomotives, cars)
 }
 
-fn describe_consist(locomotives: Int, cars: Int) -> Text {
+pub fn describe_consist(locomotives: Int, cars: Int) -> Text {
   counted = cars.with_noun("car", "cars")
   if locomotives == 0 { return counted }
   "{counted} + {locomotives.with_noun("locomotive", "locomotives")}"
+}
+
+fn train_table(survey: Survey) -> Text {
+  var rows: List<List<Text>> = [["Train", "Siding", "Consist", "Stands at", "Verdict"]]
+  for siding in survey.sidings {
+    standing = siding.standing else continue
+    rows.push([
+      standing.train.name,
+      survey.layout.lines[siding.line].name,
+      describe_consist(standing.train.locomotives, standing.train.cars),
+      describe_span(standing.span),
+      describe_verdict(standing),
+    ])
+  }
+
+  unicode.format_table(rows, [:left, :left, :left, :right])
+}
+
+pub fn describe_verdict(standing: Standing) -> Text {
+  match standing.verdict {
+    :fits(spare) => "fits, with {figure(spare)} m to spare"
+    :too_long(excess) => "DOES NOT FIT: {figure(excess)} m too long"
+    :misplaced(overrun) => "DOES NOT FIT: {figure(overrun)} m past a limit"
+    :nowhere_to_stand => "DOES NOT FIT: nowhere to stand clear"
+  }
 }
 
 fn gap_line(line: Line) -> Text? {

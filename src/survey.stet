@@ -3,6 +3,7 @@ import ./fleet { Count, Fleet }
 import ./fouling { Conflict, Traffic, Zone }
 import ./layout { Layout, Line }
 import ./limits
+import ./trains { Standing, Train }
 import ./units { Meters, Span }
 import ./yard { Yard }
 
@@ -14,6 +15,7 @@ pub data Siding {
   clear_stretches: List<Span>,
   limits: Span?,   // none if there's nowhere for a car to stand
   capacity: Int?,  // none if there's no room for the locomotives
+  standing: Standing?,
 
   // What would happen just beyond each limit. It's none where the end of the rails sets the limit.
   before_start: Conflict?,
@@ -43,7 +45,8 @@ fn survey_siding(
   vehicles = yard.fleet
   zones = traffic.fouling_zones(laid, line, vehicles.car, yard.clearance)
     + traffic.fouling_zones(laid, line, vehicles.locomotive, yard.clearance)
-  Siding(line, standing_room(laid.lines[line], yard.end_margin), zones, vehicles, locomotives)
+  room = standing_room(laid.lines[line], yard.end_margin)
+  Siding(line, room, zones, vehicles, locomotives, yard.trains.get(laid.lines[line].name))
 }
 
 // A train stops short of any end where the rails don't go on.
@@ -60,11 +63,19 @@ fn Siding.new(
   zones: [Zone],
   vehicles: Fleet,
   locomotives: Count,
+  train: Train?,
 ) -> Siding {
   // The capacity is measured between the very limits that are shown.
   claim match result.limits {
     some(span) => result.capacity == vehicles.capacity(span.length(), result.locomotives)
     none => result.capacity is none
+  }
+
+  // A train is judged by those limits too.
+  claim if result.standing is some(standing) and standing.fits() {
+    result.limits is some(span)
+      and span.start <= standing.span.start
+      and standing.span.end <= span.end
   }
 
   fouls = zones.map(zone => zone.foul)
@@ -79,10 +90,14 @@ fn Siding.new(
     } else {
       none
     },
+    standing: train.map(listed => trains.stand(listed, vehicles, found)),
     before_start: zones.first_where(zone => found?.start == zone.foul.limit_after())?.at_last,
     after_end: zones.first_where(zone => found?.end == zone.foul.limit_before())?.at_first,
   }
 }
 
 // Whether the planner has something to put right.
-pub fn Survey.has_fault(self) -> Bool { @layout.lines.any(line => line.end is :gap(_)) }
+pub fn Survey.has_fault(self) -> Bool {
+  @layout.lines.any(line => line.end is :gap(_))
+    or @sidings.any(siding => siding.standing is some(standing) and not standing.fits())
+}

@@ -1,6 +1,7 @@
 // A yard as the planner lists it, before anything is placed.
 import ./fleet { Count, Fleet }
 import ./geometry { Pose }
+import ./trains { Train }
 import ./units { Meters }
 
 pub data Yard {
@@ -9,6 +10,7 @@ pub data Yard {
   end_margin: Meters,  // how far short of the end of its rails a train stops
   fleet: Fleet,
   tracks: List<Track>,
+  trains: Map<Text, Train>,  // by the name of the siding that each stands on
 }
 
 pub data Track { name: Text, role: Role, start: Start, pieces: List<Piece> = [], end: End = :open }

@@ -3,6 +3,7 @@ import vectors { vec2 }
 import ./fleet { Count, Dimension, Fleet, Vehicle }
 import ./geometry { Pose }
 import ./statement { Mistake, Statement }
+import ./trains { Train }
 import ./units { Meters, figure }
 import ./yard { Bend, Direction, End, Piece, Role, Side, Start, Switch, Track, Yard }
 
@@ -18,6 +19,7 @@ type Draft {
   car: Vehicle? = none,
   locomotive: Vehicle? = none,
   tracks: List<Track> = [],
+  trains: Map<Text, Train> = Map(),
   switch_lines: Map<Text, Int> = Map(),
   connected_switches: Set<Text> = Set(),
   unjoined_adjustable_line: Int? = none,
@@ -51,6 +53,7 @@ fn Draft.read_line(edit self, edit line: Statement) {
     "switch" => @add_piece(:switch(@read_switch(edit line)), line)
     "buffer" => @end_track(:buffer, line)
     "join" => @end_track(:join(@connect_switch(edit line)), line)
+    "train" => @add_train(edit line)
     else => fail line.mistake("a line can't begin with '{keyword}'")
   }
 }
@@ -169,6 +172,23 @@ fn Draft.check_adjustable_is_joined(self) {
   }
 }
 
+// A siding takes one train, or two could each be said to fit in the same place.
+fn Draft.add_train(edit self, edit line: Statement) {
+  name = line.word("a name")
+  line.keyword("on")
+  siding = line.word("a siding's name")
+  if not @tracks.any(track => track.name == siding and track.role is :siding(_)) {
+    fail line.mistake("no siding named {siding} is listed above")
+  }
+
+  if @trains.has(siding) { fail line.mistake("there's already a train on {siding}") }
+  locomotives = read_count(edit line, "locomotives")
+  cars = read_count(edit line, "cars")
+  if locomotives + cars == 0 { fail line.mistake("a train needs a locomotive or a car") }
+  at = if line.accept("at") { some(line.meters(0, max_coordinate)) } else { none }
+  @trains[siding] = Train { name, locomotives, cars, at }
+}
+
 fn missing(keyword: Str) -> Mistake {
   Mistake { line_number: none, message: "the '{keyword}' line is missing from above the tracks" }
 }
@@ -200,5 +220,12 @@ fn Draft.finish(self) -> Yard {
 
   clearance = @clearance else fail missing("clearance")
   end_margin = @end_margin else fail missing("end-margin")
-  Yard { title: @title else "Yard", clearance, end_margin, fleet: @vehicles(), tracks: @tracks }
+  Yard {
+    title: @title else "Yard",
+    clearance,
+    end_margin,
+    fleet: @vehicles(),
+    tracks: @tracks,
+    trains: @trains,
+  }
 }

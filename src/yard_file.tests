@@ -75,6 +75,19 @@ test "a vehicle has to be able to stand on the track" {
   expect mistake_after("radius 200", "radius 21").starts_with("7: expected meters from 22 to")
 }
 
+test "a train needs a siding to itself" {
+  ore = "train Ore on Loop locomotives 2 cars 30"
+  expect yard_of("{passing_loop}\n{ore} at 45.5").trains["Loop"]
+    == Train { name: "Ore", locomotives: 2, cars: 30, at: 45.5 }
+  (lines, mistake) = each(
+    ("{ore}\n{ore}", "17: there's already a train on Loop"),
+    (ore.replace("Loop", "Main"), "16: no siding named Main is listed above"),
+    (ore.replace("2 cars 30", "0 cars 0"), "16: a train needs a locomotive or a car"),
+    (ore.replace("30", "-1"), "16: expected a whole number from 0 to 100000, but found '-1'"),
+  )
+  expect mistake_after("join E", "join E\n{lines}") == mistake
+}
+
 test "no word is ignored" {
   expect mistake_after("straight 400", "strait 400") == "8: a line can't begin with 'strait'"
   expect mistake_after("straight 400", "straight 400 ft")

@@ -1,0 +1,50 @@
+// Stands a train on its siding, and judges whether it fits.
+import ./fleet { Count, Fleet, coupled_length }
+import ./units { Meters, Span }
+
+// The locomotives are at the end that's nearer the siding's start. `at` is where that end stands,
+// if the planner has said.
+pub data Train { name: Text, locomotives: Count, cars: Count, at: Meters? = none }
+
+pub type Verdict =
+  | fits(spare: Meters)
+  | too_long(excess: Meters)
+  | misplaced(overrun: Meters)  // It's short enough, but it stands past a limit.
+  | nowhere_to_stand
+
+// Only `stand` makes these, so a verdict is always about the span that's drawn.
+pub type Standing {
+  pub readonly train: Train,
+  pub readonly span: Span,
+  pub readonly verdict: Verdict,
+}
+
+pub fn Standing.fits(self) -> Bool { @verdict is :fits(_) }
+
+// A train with no position of its own is drawn up to the far limit.
+pub fn stand(train: Train, vehicles: Fleet, limits: Span?) -> Standing {
+  spec whole = coupled_length(vehicles, train.locomotives, train.cars)
+  claim result.span.end - result.span.start == whole
+  claim if train.at is some(at) { result.span.start == at }
+  claim result.fits()
+    == (limits is some(span) and span.start <= result.span.start and result.span.end <= span.end)
+
+  // Left to stand anywhere, a train fits exactly when the capacity says that it would.
+  claim if train.at is none and limits is some(span) {
+    result.fits()
+      == (vehicles.capacity(span.length(), train.locomotives) is some(cars) and train.cars <= cars)
+  }
+
+  length = vehicles.locomotive.length * train.locomotives + vehicles.car.length * train.cars
+  start = train.at else limits.map(span => span.end - length) else 0
+  occupied = Span { start, end: start + length }
+  Standing { train, span: occupied, verdict: judge(occupied, limits) }
+}
+
+fn judge(occupied: Span, limits: Span?) -> Verdict {
+  span = limits else return :nowhere_to_stand
+  spare = span.length() - occupied.length()
+  if spare < 0 { return :too_long(-spare) }
+  overrun = max(span.start - occupied.start, occupied.end - span.end)
+  if overrun > 0 { :misplaced(overrun) } else { :fits(spare) }
+}
