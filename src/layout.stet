@@ -53,36 +53,19 @@ pub fn lay_out(tracks: [Track]) -> Layout {
 }
 
 fn Layout.add_track(edit self, track: Track) {
-  var start = Terminus.open, segments = List<Segment>()
-  origin = match track.start {
-    :at(pose) => pose
-    :from(name) => {
-      start = :switch(@switches[name].toe)
-      segments.push(@switches[name].branch)
-      @switches[name].branch.end()
-    }
+  var segments = @place_pieces(track, 0), adjustable_length: Meters? = none
+  if track.end is :join(name) and track.pieces.find(:adjustable) is some(index) {
+    from_adjustable = segments.last_items(track.pieces.size - index)
+    length = closing_length(from_adjustable, @switches[name].branch.end())
+    segments = @place_pieces(track, length)
+    adjustable_length = length
   }
 
-  var pose = origin, adjustable_index: Int? = none
-  for piece in track.pieces {
-    segment = place(piece, pose)
-    if piece is :adjustable { adjustable_index = segments.size }
-    if piece is :switch(switch) { @add_switch(switch, segment, segments.size) }
-    segments.push(segment)
-    pose = segment.end()
-  }
-
-  var adjustable_length: Meters? = none
+  start: Terminus = if track.start is :from(name) { :switch(@switches[name].toe) } else { :open }
   end: Terminus = match track.end {
     :open => :open
     :buffer => :buffer
-    :join(name) => {
-      if adjustable_index is some(index) {
-        adjustable_length = stretch_toward(edit segments[index..], @switches[name].branch.end())
-      }
-
-      @join(edit segments, name)
-    }
+    :join(name) => @join(edit segments, name)
   }
 
   chain = Chain(segments)
@@ -90,12 +73,34 @@ fn Layout.add_track(edit self, track: Track) {
   if end is :gap(gap) { @add_stub(gap.switch_name) }
 }
 
-// An adjustable straight has no length yet. For a switch, this returns the straight route, which
-// reaches as far beyond the point where the two routes' tangents cross as the branch does.
-fn place(piece: Piece, start: Pose) -> Segment {
+// Returns the branch that the track starts from, if any, and then a segment for each piece. It also
+// records where the track's switches are, in place of any earlier try.
+fn Layout.place_pieces(edit self, track: Track, adjustable_length: Meters) -> List<Segment> {
+  var segments = List<Segment>()
+  var pose = match track.start {
+    :at(origin) => origin
+    :from(name) => {
+      segments.push(@switches[name].branch)
+      @switches[name].branch.end()
+    }
+  }
+
+  for piece in track.pieces {
+    segment = place(piece, pose, adjustable_length)
+    if piece is :switch(switch) { @add_switch(switch, segment, segments.size) }
+    segments.push(segment)
+    pose = segment.end()
+  }
+
+  segments
+}
+
+// For a switch, this returns the straight route, which reaches as far beyond the point where the
+// two routes' tangents cross as the branch does.
+fn place(piece: Piece, start: Pose, adjustable_length: Meters) -> Segment {
   match piece {
     :straight(length) => Segment { start, length: F64(length) }
-    :adjustable => Segment { start, length: 0.0 }
+    :adjustable => Segment { start, length: F64(adjustable_length) }
     :curve(bend) => arc(start, bend)
     :switch(Switch { branch, .. }) => {
       Segment { start, length: 2.0 * F64(branch.radius) * (branch.angle / 2.0).tan() }
@@ -125,16 +130,12 @@ fn Layout.add_switch(edit self, switch: Switch, through: Segment, index: Size) {
   }
 }
 
-// Gives the first segment, a straight of no length, the length that brings the last one's end
-// nearest to the target, and returns it. The other segments only slide along with it. If they
-// already reach past the target, the nearest is a length of 0, and a gap remains.
-fn stretch_toward(edit segments: [Segment], target: Pose) -> Meters {
-  direction = segments[0].start.forward()
-  shortfall = (target.point - segments[segments.size - 1].end().point).dot(direction)
-  length = max(to_meters(shortfall), 0)
-  segments[0].length = F64(length)
-  for edit segment in segments[1..] { segment.start.point += direction * F64(length) }
-  length
+// The first segment is a straight of no length. Returns the length for it that brings the last
+// one's end nearest to the target. If that end is already past the target, the nearest is a length
+// of 0, and a gap remains.
+fn closing_length(segments: [Segment], target: Pose) -> Meters {
+  miss = target.point - segments[segments.size - 1].end().point
+  max(to_meters(miss.dot(segments[0].start.forward())), 0)
 }
 
 // Continues the segments through the switch's branch, if they meet it.

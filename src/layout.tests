@@ -37,6 +37,13 @@ test "a balloon loop closes on its own switch" {
   expect line.end == :switch(Joint { line: 0, index: 1 })
 }
 
+test "a switch after the adjustable straight moves with it" {
+  spur = "adjustable\nswitch S facing left radius 200 angle 10"
+  layout = layout_of("{passing_loop.replace("adjustable", spur)}\ntrack Spur from S")
+  expect layout.lines[1].end is :switch(_)
+  expect layout.lines[2].chain.segments[0].start == layout.lines[1].chain.segments[2].end()
+}
+
 test "a miss to the side is left as a gap, and the branch as a stub" {
   // The larger radius moves the end 50 × (1 - cos 10°) further over, which is square to the main.
   line = loop_ending_with("curve right radius 250 angle 10")
