@@ -4,6 +4,9 @@ import ./samples { passing_loop, settings }
 
 const loop_yard: Text = "yard Crossing\n{settings}\n{passing_loop}\n"
 
+const mulga_flat: Str = embed "../examples/mulga-flat.yard"
+const loadout: Str = embed "../examples/loadout.yard"
+
 fn with_tool(scene: fn()) {
   scenarios.run(main, autostart: false, files: [("loop.yard", loop_yard)], scene)
 }
@@ -48,6 +51,22 @@ test "a train gets a verdict, and exits with 1 if it doesn't fit" with scenarios
   with_tool(() => {
     outcome = run_command("-", input: "{loop_yard}train Ore on Loop locomotives 2 {consist}")
     expect outcome.exit_code == exit_code and outcome.stdout.ends_with("  {verdict}\n")
+  })
+}
+
+test "the examples" with scenarios {
+  with_tool(() => {
+    expect run_command("-", input: mulga_flat).stdout.contains("""
+      Road-3  139.9 to 616.9 m    477 m  39 cars + 2 locomotives
+      Road-2   43.2 to 519.4 m  476.2 m  39 cars + 2 locomotives
+      Road-1   43.2 to 615.4 m  572.2 m  48 cars + 2 locomotives
+      Fuel     43.2 to 222.2 m    179 m  14 cars + 1 locomotive
+      Repair   38.3 to 298.1 m  259.8 m  23 cars
+      """)
+    expect run_command("-", input: loadout).stdout.contains("""
+      Balloon  872.5 to 4271.3 m  3398.8 m  305 cars + 3 locomotives
+      Passing    49.4 to 623.4 m     574 m  48 cars + 2 locomotives
+      """)
   })
 }
 

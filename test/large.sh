@@ -1,0 +1,45 @@
+#!/bin/sh
+# Runs a yard of 200 roads, each over 3 km long, and one with every number at its limit.
+set -eu
+
+settings='clearance 0.6
+end-margin 5
+car length 10.9 width 3.3 bogies 7
+locomotive length 22.6 width 3.1 bogies 14.2'
+bend='radius 190 angle 1:8'
+roads=200
+
+{
+  echo "$settings"
+  echo "track Main at 0 0 heading 0"
+  echo "switch W0 facing left $bend"
+  echo "straight $((roads * 96 + 3300))"
+  echo "switch E0 trailing left $bend"
+  echo "track Ladder from W0"
+  for road in $(seq $roads); do
+    printf '%s\n' "straight 24.716" "switch W$road facing right $bend"
+  done
+  printf '%s\n' "straight 25" "curve right $bend" "straight adjustable" "curve right $bend" "straight 25"
+  for road in $(seq $roads -1 1); do
+    printf '%s\n' "switch E$road trailing right $bend" "straight 24.716"
+  done
+  echo "join E0"
+  for road in $(seq $roads); do
+    printf '%s\n' "siding R$road from W$road locomotives 3" "straight adjustable" "join E$road"
+    echo "train T$road on R$road locomotives 3 cars 240"
+  done
+} > ladder.yard
+"$PROGRAM" ladder.yard > out
+test "$(grep -c 'fits, with' out)" = $roads
+
+cat > far.yard <<END
+$settings
+siding Far at 10000000 -10000000 heading -360 locomotives 100000
+  straight 100000
+  curve left radius 100000 angle 360
+train Long on Far locomotives 100000 cars 100000
+END
+code=0
+"$PROGRAM" far.yard > out || code=$?
+test $code = 1
+grep -q 'no room for 100,*000 locomotives' out
