@@ -66,6 +66,18 @@ pub fn Chain.pose_at(self, distance: F64) -> Pose {
   @segments[index].pose_at(distance - @start_of(index))
 }
 
+// Returns the segments between two distances along the chain, with the outer ones cut short.
+pub fn Chain.part(self, from: F64, to: F64) -> List<Segment> {
+  var found = List<Segment>()
+  for index in @index_at(from)..=@index_at(to) {
+    begin = max(from, @start_of(index))
+    start = @segments[index].pose_at(begin - @start_of(index))
+    found.push(Segment { ..@segments[index], start, length: min(to, @ends[index]) - begin })
+  }
+
+  found
+}
+
 // How much a part of a chain differs from one straight line. `step` and `kink` add up the small
 // misses, in position and in heading, where its segments meet.
 pub data Unevenness { max_curvature: F64, step: F64 = 0.0, kink: F64 = 0.0 }

@@ -20,3 +20,10 @@ test "a chain is measured through its segments in turn" {
   expect chain.pose_at(30.0 + 50.0 * pi).is_at(130.0, 100.0, 90.0)
   expect chain.pose_at(chain.length()).is_at(30.0, 200.0, 180.0)
 }
+
+test "a part of a chain is cut at both ends" {
+  straight = Segment { start: origin, length: 30.0 }
+  arc = Segment { start: straight.end(), length: 50.0, curvature: 0.01 }
+  expect Chain([straight, arc]).part(10.0, 35.0)
+    == [Segment { start: straight.pose_at(10.0), length: 20.0 }, Segment { ..arc, length: 5.0 }]
+}

@@ -1,10 +1,12 @@
-// The command: it reads a yard file, and prints the report.
+// The command: it reads a yard file, prints the report and saves the plan.
 import cli
 import io
 import system
+import ./plan/sheet
 import ./report
 import ./statement { Mistake }
 import ./survey { Survey }
+import ./yard { Yard }
 import ./yard_file
 
 const exit_faulty_yard: u8 = 1
@@ -14,9 +16,10 @@ const exit_lost_output: u8 = 3
 // Lays out a rail yard, and finds the stopping limits and the capacity of each siding.
 data Options {
   yard: cli.FileOrDash,  // the yard file, or - for standard input
+  svg: cli.FileOrDash?,  // save the plan here, or with -, print it in place of the report
 }
 
-Options is cli.Cli { yard as "YARD" }
+Options is cli.Cli { yard as "YARD", svg as "--svg FILE" }
 
 data Failure { exit_code: u8, message: Text }
 
@@ -28,16 +31,32 @@ fn read_text(file: cli.FileOrDash) -> Text {
   bytes.into_text() else fail Mistake { line_number: none, message: "the file isn't UTF-8 text" }
 }
 
-fn run(options: Options) -> u8 {
-  yard = yard_file.parse(read_text(options.yard)) catch Mistake(mistake) {
+fn read_yard(file: cli.FileOrDash) -> Yard {
+  yard_file.parse(read_text(file)) catch Mistake(mistake) {
     line = if mistake.line_number is some(number) { ":{number}" } else { "" }
-    message = "{options.yard.text()}{line}: {mistake.message}"
-    fail Failure { exit_code: exit_bad_input, message }
+    fail Failure { exit_code: exit_bad_input, message: "{file.text()}{line}: {mistake.message}" }
+  }
+}
+
+fn write_results(surveyed: Survey, options: Options) {
+  if options.svg is some(svg) {
+    if svg.path() is some(output)
+        and options.yard.path() is some(input)
+        and io.is_same_file(input, output) {
+      fail Failure { exit_code: exit_bad_input, message: "--svg would overwrite the yard file" }
+    }
+
+    io.save_or_print(svg.path(), add => add(sheet.draw(surveyed)))
+    if svg.path() is none { return }
   }
 
-  surveyed = Survey(yard)
-  io.with_stdout(add => add(report.write(surveyed))) catch e {
-    fail Failure { exit_code: exit_lost_output, message: "the output is incomplete: {e}" }
+  io.with_stdout(add => add(report.write(surveyed)))
+}
+
+fn run(options: Options) -> u8 {
+  surveyed = Survey(read_yard(options.yard))
+  write_results(surveyed, options) catch io.Error(e) {
+    fail Failure { exit_code: exit_lost_output, message: "can't write the output: {e}" }
   }
 
   if surveyed.has_fault() { exit_faulty_yard } else { 0 }

@@ -1,5 +1,5 @@
 // These tests run the real main on a simulated machine.
-import server/scenarios { CommandResult, run_command, start_command, write_file }
+import server/scenarios { CommandResult, read_file, run_command, start_command, write_file }
 import ./samples { passing_loop, settings }
 
 const loop_yard: Text = "yard Crossing\n{settings}\n{passing_loop}\n"
@@ -81,6 +81,24 @@ test "input that can't be used exits with 2" with scenarios {
     expect run_command("wrong") == refusal("wrong:2: a line can't begin with 'bridge'")
     expect run_command("binary") == refusal("binary: the file isn't UTF-8 text")
     expect run_command("x") == refusal("\"x\": no such file or folder")
+  })
+}
+
+test "the plan is saved beside the report, or printed in its place" with scenarios {
+  with_tool(() => {
+    expect run_command("loop.yard --svg plan.svg") == run_command("loop.yard")
+    printed = run_command("loop.yard --svg -").stdout
+    expect printed.starts_with("<svg ") and printed.ends_with("</svg>\n")
+    expect read_file("plan.svg") == printed
+  })
+}
+
+test "the plan never replaces the yard file, and exits with 3 if it can't be saved" with scenarios {
+  with_tool(() => {
+    expect run_command("loop.yard --svg ./loop.yard")
+      == refusal("--svg would overwrite the yard file")
+    expect read_file("loop.yard") == loop_yard
+    expect run_command("loop.yard --svg missing/plan.svg").exit_code == 3
   })
 }
 

@@ -16,5 +16,7 @@ pub data Span { start: Meters, end: Meters }
 
 pub fn Span.length(self) -> Meters { @end - @start }
 
+pub fn Span.covers(self, other: Span) -> Bool { @start <= other.start and other.end <= @end }
+
 expect to_meters(100.1 + 200.2) == 300.3
 expect figure(12.5) == "12.5" and figure(100) == "100" and figure(0) == "0"

@@ -1,0 +1,64 @@
+// The whole yard, to one scale in both directions and with north up.
+import markup
+import vectors { vec2 }
+import ../geometry { Point }
+import ../survey { Survey }
+import ./scene { Scene }
+import ./shapes { Band, box, label, limit_marker, margin, px, rule, sheet_width }
+
+const padding = 30.0
+const max_height = 760.0
+
+// `scale` is in pixels to the meter. The middle of the yard is at y = 0.
+type View { scene: Scene, scale: F64 }
+
+fn View.locate(self, point: Point) -> Point {
+  vec2(sheet_width / 2.0, 0.0) + @scene.locate(point) * @scale
+}
+
+pub fn draw(survey: Survey, scene: Scene) -> Band {
+  size = scene.bounds.half_size * 2.0
+  scale = min((sheet_width - 2.0 * (margin + padding)) / size.x, max_height / size.y)
+  view = View { scene, scale }
+  edge = size.y * scale / 2.0
+  middle = padding + edge
+  height = middle + edge + 2.0 * padding
+  picture: Html = """
+    <g transform="translate(0 {px(middle)})">
+    <use href="#yard" transform="translate({sheet_width / 2.0} 0) scale({scale})"
+      stroke-width="{min(0.8 / scale, 0.5)}"/>
+    {markers(survey, view)}</g>
+
+    """
+  ground = box(vec2(margin, 0.0), vec2(sheet_width - 2.0 * margin, height), "ground")
+  Band { height, parts: [ground, picture, scale_bar(vec2(margin + padding, height - 20.0), scale)] }
+}
+
+fn markers(survey: Survey, view: View) -> List<Html> {
+  var drawn = List<Html>()
+  for siding in survey.sidings {
+    limits = siding.limits else continue
+    chain = survey.layout.lines[siding.line].chain
+    for pose in [chain.pose_at(F64(limits.start)), chain.pose_at(F64(limits.end)).reversed()] {
+      drawn.push(limit_marker(view.locate(pose.point), pose.heading))
+    }
+  }
+
+  drawn
+}
+
+fn scale_bar(start: Point, scale: F64) -> Html {
+  meters = round_length(250.0 / scale)
+  end = start + vec2(meters * scale, 0.0)
+  ticks = [start, end].map(at => rule(at - vec2(0.0, 5.0), at + vec2(0.0, 5.0), "ink"))
+  caption = label(end + vec2(10.0, 4.0), "note", "{meters} m. North is up.")
+  "{rule(start, end, "ink")}{ticks}{caption}"
+}
+
+// Returns the largest number up to `most` that's 1, 2 or 5 times a power of ten.
+fn round_length(most: F64) -> F64 {
+  power = F64(10).pow(most.log10().floor())
+  power * if most >= 5.0 * power { 5.0 } else if most >= 2.0 * power { 2.0 } else { 1.0 }
+}
+
+expect round_length(137.0) == 100.0 and round_length(20.0) == 20.0 and round_length(999.0) == 500.0

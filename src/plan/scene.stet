@@ -1,0 +1,125 @@
+// Draws the yard once, in meters, for the views on the sheet to show at their own scales.
+import markup
+import vectors { vec2 }
+import ../fleet { Fleet }
+import ../geometry { Chain, Point, Pose, Segment }
+import ../layout { Layout }
+import ../overhang
+import ../rectangle { Rectangle }
+import ../survey { Siding, Survey }
+import ../units { Span }
+
+// The drawing's origin is the middle of the yard, since viewers lose the last digits of large map
+// coordinates. Its y runs down the page.
+pub type Scene { pub readonly bounds: Rectangle }
+
+pub fn Scene.new(layout: Layout) -> Scene {
+  var points = List<Point>()
+  for line in layout.lines {
+    for segment in line.chain.segments { points.extend(waypoints(segment, 1.0)) }
+  }
+
+  // The margin is for the width of the tracks and the vehicles.
+  Scene { bounds: Rectangle.around(points, vec2(1.0, 0.0)).grown(3.0) }
+}
+
+// Returns both ends of a segment, and points between them that are at most this many degrees apart.
+fn waypoints(segment: Segment, max_degrees: F64) -> List<Point> {
+  turn = (segment.length * segment.curvature).abs().to_degrees()
+  parts = 1 + ((turn / max_degrees).floor().to_int() else panic("an arc is at most a circle"))
+  List.filled_by(parts + 1, part => segment.pose_at(segment.length * F64(part) / F64(parts)).point)
+}
+
+pub fn Scene.locate(self, point: Point) -> Point {
+  vec2(point.x - @bounds.center.x, @bounds.center.y - point.y)
+}
+
+fn Scene.coordinates(self, point: Point) -> Text {
+  at = @locate(point)
+  "{at.x.to_fixed(3)},{at.y.to_fixed(3)}"
+}
+
+pub fn Scene.stroke(self, segments: [Segment], class: Str) -> Html {
+  var steps = List<Text>(), pen = ""
+  for segment in segments {
+    // The pen is lifted over even the smallest miss.
+    stops = waypoints(segment, 90.0).map(point => @coordinates(point))
+    if stops[0] != pen { steps.push("M{stops[0]}") }
+    for stop in stops[1..] { steps.push("{path_command(segment)}{stop}") }
+    pen = stops[stops.size - 1]
+  }
+
+  "<path class='{class}' d='{steps.join(" ")}'/>\n"
+}
+
+fn path_command(segment: Segment) -> Text {
+  if segment.curvature == 0.0 { return "L" }
+  radius = (1.0 / segment.curvature).abs().round_to(3)
+  "A{radius},{radius} 0 0 {if segment.curvature < 0.0 { 1 } else { 0 }} "
+}
+
+pub fn Scene.outline(self, rectangle: Rectangle, class: Str) -> Html {
+  points = rectangle.corners().map(corner => @coordinates(corner)).join(" ")
+  "<polygon class='{class}' points='{points}'/>\n"
+}
+
+// Defines #yard, which is everything, and #rails, which is just the center lines. Those take their
+// width from the view that uses them.
+pub fn Scene.definitions(self, survey: Survey) -> Html {
+  var beds = List<Html>(), rails = List<Html>(), buffers = List<Html>(), vehicles = List<Html>()
+  for siding in survey.sidings {
+    chain = survey.layout.lines[siding.line].chain
+    beds.push(@stroke(chain.segments, "no-standing"))
+    for span in siding.clear_stretches {
+      beds.push(@stroke(chain.part(F64(span.start), F64(span.end)), stretch_class(siding, span)))
+    }
+
+    vehicles.append(@train(siding, chain, survey.yard.fleet))
+  }
+
+  for line in survey.layout.lines {
+    if line.role is :running { beds.push(@stroke(line.chain.segments, "running")) }
+    if line.end is :buffer {
+      buffers.push(@buffer_stop(line.chain.pose_at(line.chain.length())))
+    }
+
+    rails.push(@stroke(line.chain.segments, "ink"))
+  }
+
+  """
+    <defs><g id="yard">
+    <g class="bed">{beds}</g>
+    <g id="rails">{rails}</g>
+    {buffers}<g class="vehicles">{vehicles}</g>
+    </g></defs>
+    """
+}
+
+pub fn stretch_class(siding: Siding, span: Span) -> Text {
+  is_counted = siding.limits is some(limits) and limits.covers(span)
+  if is_counted { "usable" } else { "uncounted" }
+}
+
+fn Scene.buffer_stop(self, end: Pose) -> Html {
+  axis = end.forward()
+  @outline(Rectangle { center: end.point + axis, axis, half_size: vec2(1.0, 2.5) }, "buffer")
+}
+
+// Only the vehicles that are wholly on the siding's rails are drawn.
+fn Scene.train(self, siding: Siding, chain: Chain, vehicles: Fleet) -> List<Html> {
+  standing = siding.standing else return []
+  rails = Span { start: 0, end: units.to_meters(chain.length()) }
+  var drawn = List<Html>(), start = standing.span.start
+  for index in 0..standing.train.locomotives + standing.train.cars {
+    is_locomotive = index < standing.train.locomotives
+    vehicle = if is_locomotive { vehicles.locomotive } else { vehicles.car }
+    span = Span { start, end: start + vehicle.length }
+    start = span.end
+    if not rails.covers(span) { continue }
+    is_inside = siding.limits is some(limits) and limits.covers(span)
+    class = if not is_inside { "outside" } else if is_locomotive { "locomotive" } else { "car" }
+    drawn.push(@outline(overhang.body_at(chain, vehicle, F64(span.start + span.end) / 2.0), class))
+  }
+
+  drawn
+}

@@ -1,0 +1,78 @@
+// Puts the plan together as one SVG picture.
+import markup
+import vectors { vec2 }
+import ../fleet { Vehicle }
+import ../survey { Survey }
+import ../units { figure }
+import ../yard { Yard }
+import ./overview
+import ./scene { Scene }
+import ./shapes { Band, box, label, limit_marker, margin, px, rule, sheet_width }
+
+const style: Html = embed "style.html"
+
+pub fn draw(survey: Survey) -> Text {
+  drawing = Scene(survey.layout)
+  bands: List<Band> = [heading(survey.yard), overview.draw(survey, drawing), legend()]
+  var groups = List<Html>(), top = 0.0
+  for band in bands {
+    groups.push("<g transform='translate(0 {px(top)})'>\n{band.parts}</g>\n")
+    top += band.height
+  }
+
+  height = (top + margin / 2.0).ceil()
+  picture: Html = """
+    <svg xmlns="http://www.w3.org/2000/svg" width="{sheet_width}" height="{height}"
+      viewBox="0 0 {sheet_width} {height}">
+    <title>{survey.yard.title}</title>
+    {style}{drawing.definitions(survey)}
+    {box(vec2(0.0, 0.0), vec2(sheet_width, height), "paper")}{groups}</svg>
+
+    """
+  picture.xml()
+}
+
+fn heading(yard: Yard) -> Band {
+  basis: List<Text> = [
+    "Cars {dimensions(yard.fleet.car)}",
+    "Locomotives {dimensions(yard.fleet.locomotive)}",
+    "Clearance {figure(yard.clearance)} m",
+    "End margin {figure(yard.end_margin)} m",
+  ]
+  title = label(vec2(margin, 58.0), "title", yard.title)
+  Band { height: 104.0, parts: [title, label(vec2(margin, 84.0), "note", basis.join(" · "))] }
+}
+
+fn dimensions(vehicle: Vehicle) -> Text {
+  size = "{figure(vehicle.length)} × {figure(vehicle.width)} m"
+  "{size}, bogies {figure(vehicle.bogie_spacing)} m apart"
+}
+
+table Symbol  | class: Str    | meaning: Str {
+  limit       | "limit"       | "Stopping limit"
+  usable      | "usable"      | "Usable track"
+  uncounted   | "uncounted"   | "Clear, not counted"
+  no_standing | "no-standing" | "No standing"
+  running     | "running"     | "Running track"
+  car         | "car"         | "Car"
+  locomotive  | "locomotive"  | "Locomotive"
+  outside     | "outside"     | "Vehicle past a limit"
+}
+
+fn legend() -> Band {
+  var parts = List<Html>()
+  for index, symbol in Symbol.all {
+    at = vec2(margin + 180.0 * F64(index), 26.0)
+    parts.push(match symbol {
+      :limit => limit_marker(at + vec2(18.0, 0.0), 0.0)
+      :car | :locomotive | :outside => box(at - vec2(0.0, 4.0), vec2(26.0, 8.0), symbol.class)
+      :usable | :uncounted | :no_standing | :running => {
+        "<g stroke-width='8'>{rule(at, at + vec2(26.0, 0.0), symbol.class)}</g>"
+      }
+    })
+
+    parts.push(label(at + vec2(34.0, 4.5), "note", symbol.meaning))
+  }
+
+  Band { height: 56.0, parts }
+}

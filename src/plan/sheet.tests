@@ -1,0 +1,27 @@
+import ../samples { passing_loop, yard_of }
+
+fn plan_of(tracks: Str) -> Text { draw(Survey(yard_of(tracks))) }
+
+test "tracks are drawn in meters from the middle of the yard, with north up" {
+  plan =
+    plan_of("track A at 665000 7750000 heading 0\nstraight 100\ncurve left radius 100 angle 60")
+  expect plan.contains("M-93.301,25.000 L6.699,25.000 A100,100 0 0 0 93.301,-25.000")
+}
+
+test "the usable track is drawn from limit to limit" {
+  plan = plan_of("siding A at 0 0 heading 0 locomotives 0\nstraight 100")
+  expect plan.contains("<path class='usable' d='M-47.000,0.000 L47.000,0.000'/>")
+}
+
+test "each vehicle is drawn, and one that's past a limit stands out" {
+  (cars, outside) = each((31, 0), (32, 1))
+  plan = plan_of("{passing_loop}\ntrain Ore on Loop locomotives 2 cars {cars}")
+  expect plan.count("<polygon class='car'") == cars
+  expect plan.count("<polygon class='locomotive'") == 2 - outside
+  expect plan.count("<polygon class='outside'") == outside
+}
+
+test "a name can't add markup" {
+  plan = plan_of("yard <script> & Sons\n{passing_loop.replace("Loop", "<script>")}")
+  expect plan.contains("&lt;script&gt; &amp; Sons") and not plan.contains("<script")
+}

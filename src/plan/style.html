@@ -1,0 +1,20 @@
+<style>
+text { font-family: Helvetica, Arial, "Liberation Sans", sans-serif; font-size: 13px; fill: #26292e }
+.title { font-size: 30px; font-weight: bold }
+.note { fill: #6b655c }
+.centered { text-anchor: middle }
+.paper { fill: #fffdf8 }
+.ground { fill: #f6ecdb; stroke: #dfd2ba }
+.ink { fill: none; stroke: #26292e }
+.bed { fill: none; stroke-width: 3.6 }
+.running { stroke: #b7b9bd }
+.no-standing { stroke: #f0907c }
+.uncounted { stroke: #cfe0b4 }
+.usable { stroke: #62bd8c }
+.buffer { fill: #26292e }
+.car { fill: #2f5d9b }
+.locomotive { fill: #f2b519 }
+.outside { fill: #c4161c }
+.vehicles { stroke: #ffffff; stroke-width: 0.25 }
+.limit { fill: #ffffff; stroke: #26292e; stroke-width: 1.5; stroke-linejoin: round }
+</style>
