@@ -2,9 +2,12 @@
 import markup
 import vectors { vec2 }
 import ../geometry { Point }
+import ../report
 import ../survey { Survey }
+import ../units { Span }
+import ./callouts { Callout }
 import ./scene { Scene }
-import ./shapes { Band, box, label, limit_marker, margin, px, rule, sheet_width }
+import ./shapes { Band, box, gap_marker, label, limit_marker, margin, px, rule, sheet_width }
 
 const padding = 30.0
 const max_height = 760.0
@@ -20,14 +23,17 @@ pub fn draw(survey: Survey, scene: Scene) -> Band {
   size = scene.bounds.half_size * 2.0
   scale = min((sheet_width - 2.0 * (margin + padding)) / size.x, max_height / size.y)
   view = View { scene, scale }
-  edge = size.y * scale / 2.0
-  middle = padding + edge
-  height = middle + edge + 2.0 * padding
+  edge = size.y * scale / 2.0 + 12.0
+  all_labels = labels(survey, view)
+  above = callouts.arrange(all_labels.filter(callout => callout.anchor.y < 0.0))
+  below = callouts.arrange(all_labels.filter(callout => callout.anchor.y >= 0.0))
+  middle = padding + callouts.height(above) + edge
+  height = middle + edge + callouts.height(below) + 1.5 * padding
   picture: Html = """
     <g transform="translate(0 {px(middle)})">
     <use href="#yard" transform="translate({sheet_width / 2.0} 0) scale({scale})"
       stroke-width="{min(0.8 / scale, 0.5)}"/>
-    {markers(survey, view)}</g>
+    {callouts.draw(above, -edge)}{callouts.draw(below, edge)}{markers(survey, view)}</g>
 
     """
   ground = box(vec2(margin, 0.0), vec2(sheet_width - 2.0 * margin, height), "ground")
@@ -44,7 +50,46 @@ fn markers(survey: Survey, view: View) -> List<Html> {
     }
   }
 
+  for line in survey.layout.lines {
+    :gap(gap) = line.end else continue
+    (reached, wanted) = (view.locate(gap.reached.point), view.locate(gap.wanted.point))
+    drawn.extend([rule(reached, wanted, "gap dashed"), gap_marker(reached), gap_marker(wanted)])
+  }
+
   drawn
+}
+
+fn labels(survey: Survey, view: View) -> List<Callout> {
+  var found = List<Callout>()
+  for index, siding in survey.sidings {
+    line = survey.layout.lines[siding.line]
+    span = siding.limits else Span { start: 0, end: line.length() }
+
+    // Parallel sidings are labeled at different places, so that their lines can be told apart.
+    share = 0.15 + 0.7 * (0.5 + 0.382 * F64(index)).floor_mod(1.0)
+    anchor = view.locate(line.chain.pose_at(F64(span.start) + F64(span.length()) * share).point)
+    words = "{line.name}: {report.describe_capacity(siding)}"
+    found.push(Callout { anchor, words, class: "of-siding" })
+  }
+
+  for line in survey.layout.lines {
+    if line.role is :running {
+      anchor = view.locate(line.chain.pose_at(line.chain.length() * 0.9).point)
+      found.push(Callout { anchor, words: line.name, class: "of-track" })
+    }
+
+    if line.end is :gap(gap) {
+      anchor = view.locate(gap.reached.point)
+      found.push(Callout { anchor, words: report.gap_size(gap), class: "of-gap" })
+    }
+  }
+
+  for name, switch in survey.layout.switches {
+    anchor = view.locate(switch.branch.start.point)
+    found.push(Callout { anchor, words: name, class: "of-track" })
+  }
+
+  found
 }
 
 fn scale_bar(start: Point, scale: F64) -> Html {

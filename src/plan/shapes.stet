@@ -29,5 +29,9 @@ pub fn limit_marker(at: Point, heading: F64) -> Html {
   "<path class='limit' transform='{placing}' d='M0,-5 L8,0 L0,5 Z'/>\n"
 }
 
+pub fn gap_marker(at: Point) -> Html {
+  "<circle class='gap' cx='{px(at.x)}' cy='{px(at.y)}' r='7'/>\n"
+}
+
 // A band across the sheet. Its markup has y = 0 at its own top.
 pub data Band { height: F64, parts: List<Html> }

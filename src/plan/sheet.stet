@@ -7,7 +7,7 @@ import ../units { figure }
 import ../yard { Yard }
 import ./overview
 import ./scene { Scene }
-import ./shapes { Band, box, label, limit_marker, margin, px, rule, sheet_width }
+import ./shapes { Band, box, gap_marker, label, limit_marker, margin, px, rule, sheet_width }
 
 const style: Html = embed "style.html"
 
@@ -50,6 +50,7 @@ fn dimensions(vehicle: Vehicle) -> Text {
 
 table Symbol  | class: Str    | meaning: Str {
   limit       | "limit"       | "Stopping limit"
+  gap         | "gap"         | "Unjoined end"
   usable      | "usable"      | "Usable track"
   uncounted   | "uncounted"   | "Clear, not counted"
   no_standing | "no-standing" | "No standing"
@@ -62,9 +63,10 @@ table Symbol  | class: Str    | meaning: Str {
 fn legend() -> Band {
   var parts = List<Html>()
   for index, symbol in Symbol.all {
-    at = vec2(margin + 180.0 * F64(index), 26.0)
+    at = vec2(margin + 170.0 * F64(index), 26.0)
     parts.push(match symbol {
       :limit => limit_marker(at + vec2(18.0, 0.0), 0.0)
+      :gap => gap_marker(at + vec2(18.0, 0.0))
       :car | :locomotive | :outside => box(at - vec2(0.0, 4.0), vec2(26.0, 8.0), symbol.class)
       :usable | :uncounted | :no_standing | :running => {
         "<g stroke-width='8'>{rule(at, at + vec2(26.0, 0.0), symbol.class)}</g>"

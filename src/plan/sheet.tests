@@ -21,6 +21,16 @@ test "each vehicle is drawn, and one that's past a limit stands out" {
   expect plan.count("<polygon class='outside'") == outside
 }
 
+test "each siding is labeled with its capacity, and each track and switch with its name" {
+  plan = plan_of(passing_loop)
+  expect plan.contains(">{each("Loop: 31 cars + 2 locomotives", "Main", "W", "E")}</text>")
+  expect not plan.contains("GAP")
+}
+
+test "a gap is labeled with its size" {
+  expect plan_of(passing_loop.replace("adjustable", "330")).contains(">GAP 1.072 m</text>")
+}
+
 test "a name can't add markup" {
   plan = plan_of("yard <script> & Sons\n{passing_loop.replace("Loop", "<script>")}")
   expect plan.contains("&lt;script&gt; &amp; Sons") and not plan.contains("<script")

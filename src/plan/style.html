@@ -17,4 +17,11 @@ text { font-family: Helvetica, Arial, "Liberation Sans", sans-serif; font-size: 
 .outside { fill: #c4161c }
 .vehicles { stroke: #ffffff; stroke-width: 0.25 }
 .limit { fill: #ffffff; stroke: #26292e; stroke-width: 1.5; stroke-linejoin: round }
+.gap { fill: none; stroke: #c4161c; stroke-width: 2 }
+.dashed { stroke-dasharray: 4 3 }
+.leader { stroke: #8d867a; stroke-width: 0.8 }
+.of-track .tag { fill: #f6ecdb; stroke: #b5ab98 }
+.of-siding .tag { fill: #ffffff; stroke: #2c8657; stroke-width: 1.5 }
+.of-gap .tag { fill: #c4161c }
+.of-gap text { fill: #ffffff; font-weight: bold }
 </style>
