@@ -70,8 +70,8 @@ pub fn Scene.definitions(self, survey: Survey) -> Html {
   for siding in survey.sidings {
     chain = survey.layout.lines[siding.line].chain
     beds.push(@stroke(chain.segments, "no-standing"))
-    for span in siding.clear_stretches {
-      beds.push(@stroke(chain.part(F64(span.start), F64(span.end)), stretch_class(siding, span)))
+    for (span, class) in clear_parts(siding) {
+      beds.push(@stroke(chain.part(F64(span.start), F64(span.end)), class))
     }
 
     vehicles.append(@train(siding, chain, survey.yard.fleet))
@@ -95,9 +95,12 @@ pub fn Scene.definitions(self, survey: Survey) -> Html {
     """
 }
 
-pub fn stretch_class(siding: Siding, span: Span) -> Text {
-  is_counted = siding.limits is some(limits) and limits.covers(span)
-  if is_counted { "usable" } else { "uncounted" }
+// Returns the clear parts of a siding with their classes, in the order to paint them. Stretches can
+// overlap, so the usable one comes last.
+pub fn clear_parts(siding: Siding) -> List<(Span, Text)> {
+  limits = siding.limits else return []
+  others = siding.clear_stretches.filter(span => not limits.covers(span))
+  others.map(span => (span, Text("uncounted"))) + [(limits, Text("usable"))]
 }
 
 fn Scene.buffer_stop(self, end: Pose) -> Html {

@@ -5,6 +5,7 @@ import ../fleet { Vehicle }
 import ../survey { Survey }
 import ../units { figure }
 import ../yard { Yard }
+import ./details
 import ./overview
 import ./scene { Scene }
 import ./shapes { Band, box, gap_marker, label, limit_marker, margin, px, rule, sheet_width }
@@ -13,7 +14,13 @@ const style: Html = embed "style.html"
 
 pub fn draw(survey: Survey) -> Text {
   drawing = Scene(survey.layout)
-  bands: List<Band> = [heading(survey.yard), overview.draw(survey, drawing), legend()]
+  var bands: List<Band> = [heading(survey.yard), overview.draw(survey, drawing), legend()]
+  for line in survey.layout.lines {
+    if line.end is :gap(gap) { bands.push(details.of_gap(drawing, line, gap)) }
+  }
+
+  for siding in survey.sidings { bands.push(details.of_siding(survey, drawing, siding)) }
+
   var groups = List<Html>(), top = 0.0
   for band in bands {
     groups.push("<g transform='translate(0 {px(top)})'>\n{band.parts}</g>\n")
@@ -76,5 +83,7 @@ fn legend() -> Band {
     parts.push(label(at + vec2(34.0, 4.5), "note", symbol.meaning))
   }
 
-  Band { height: 56.0, parts }
+  outlines = "In a close-up, the dashed outlines are a parked and a passing vehicle that just foul."
+  parts.push(label(vec2(margin, 56.0), "note", outlines))
+  Band { height: 76.0, parts }
 }

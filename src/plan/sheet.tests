@@ -31,6 +31,36 @@ test "a gap is labeled with its size" {
   expect plan_of(passing_loop.replace("adjustable", "330")).contains(">GAP 1.072 m</text>")
 }
 
+test "each limit is given with its reason, and each train with its verdict" {
+  plan = plan_of("""
+    {passing_loop}
+    siding Apart at 0 50 heading 0 locomotives 0
+      straight 100
+    train Ore on Loop locomotives 2 cars 32
+    train Short on Apart locomotives 0 cars 8
+    """)
+  for words in [
+    "Stopping limits 39.3 to 431.4 m",
+    "Limit at 39.3 m, to clear Main",
+    "Limit at 431.4 m, to clear Main",
+    "Limit at 97 m, for the end of the rails",
+    "Train Ore (32 cars + 2 locomotives) DOES NOT FIT: 3.9 m too long",
+    "Train Short (8 cars) fits, with 6 m to spare",
+  ] {
+    expect plan.contains(">{words}</text>")
+  }
+}
+
+test "the smallest siding and the smallest gap can be drawn" {
+  plan = plan_of(
+    each(
+      "siding Dot at 0 0 heading 0 locomotives 0\ncurve left radius 22 angle 0.001",
+      passing_loop.replace("join E", "curve left radius 22 angle 0.02\njoin E"),
+    )
+  )
+  expect not plan.lower_ascii().contains("nan") and not plan.lower_ascii().contains("inf")
+}
+
 test "a name can't add markup" {
   plan = plan_of("yard <script> & Sons\n{passing_loop.replace("Loop", "<script>")}")
   expect plan.contains("&lt;script&gt; &amp; Sons") and not plan.contains("<script")

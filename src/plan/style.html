@@ -24,4 +24,9 @@ text { font-family: Helvetica, Arial, "Liberation Sans", sans-serif; font-size: 
 .of-siding .tag { fill: #ffffff; stroke: #2c8657; stroke-width: 1.5 }
 .of-gap .tag { fill: #c4161c }
 .of-gap text { fill: #ffffff; font-weight: bold }
+.heading { font-size: 19px; font-weight: bold }
+.good { fill: #1d7045; font-weight: bold }
+.bad { fill: #c4161c; font-weight: bold }
+.divider { stroke: #dfd2ba }
+.ghost { fill: #ffffff; fill-opacity: 0.35; stroke: #26292e; stroke-dasharray: 0.7 0.4 }
 </style>

@@ -1,0 +1,150 @@
+// A band for each siding and each gap, with what's too small to see in the overview.
+import markup
+import math { pi }
+import vectors { vec2 }
+import ../fouling { Conflict }
+import ../geometry { Point, Pose }
+import ../layout { Gap, Line }
+import ../report
+import ../survey { Siding, Survey }
+import ../trains { Standing }
+import ../units { Meters, Span, figure }
+import ./scene { Scene, clear_parts }
+import ./shapes { Band, box, gap_marker, label, limit_marker, margin, px, rule, sheet_width }
+
+const band_height = 176.0
+const strip_width = 760.0
+const strip_y = 104.0
+const window_size: Point = vec2(350.0, 124.0)
+const first_window: Point = vec2(840.0, 16.0)
+const second_window: Point = vec2(1210.0, 16.0)
+
+// The close-ups of limits all have this many pixels to the meter.
+const limit_scale = 5.5
+
+fn heading(title: Str, class: Str, note: Str) -> List<Html> {
+  [
+    rule(vec2(margin, 0.0), vec2(sheet_width - margin, 0.0), "divider"),
+    label(vec2(margin, 32.0), "heading {class}", title),
+    label(vec2(margin, 54.0), "note", note),
+  ]
+}
+
+pub fn of_siding(survey: Survey, scene: Scene, siding: Siding) -> Band {
+  line = survey.layout.lines[siding.line]
+  usable = siding.limits.map(limits => limits.length()) else 0
+  var note = "{figure(usable)} m usable, of {figure(line.length())} m of rails"
+  if line.end is :gap(gap) { note.add(", which don't meet switch {gap.switch_name}") }
+  var parts = heading("{line.name}: {report.describe_capacity(siding)}", "", note)
+  parts.append(strip_diagram(siding, line, survey.yard.fleet.locomotive.length))
+  if siding.limits is some(limits) {
+    for (corner, limit, conflict, facing) in [
+      (first_window, limits.start, siding.before_start, 0.0),
+      (second_window, limits.end, siding.after_end, pi),
+    ] {
+      window = Window { scene, corner, focus: line.chain.pose_at(F64(limit)), scale: limit_scale }
+      caption = "Limit at {figure(limit)} m, {reason(survey, conflict)}"
+      parts.push(window.draw("<use href='#yard'/>{outlines(scene, conflict)}", caption))
+      parts.push(limit_marker(window.middle(), facing))
+    }
+  }
+
+  Band { height: band_height, parts }
+}
+
+fn reason(survey: Survey, conflict: Conflict?) -> Text {
+  found = conflict else return "for the end of the rails"
+  "to clear {survey.layout.lines[found.line].name}"
+}
+
+fn outlines(scene: Scene, conflict: Conflict?) -> List<Html> {
+  found = conflict else return []
+  [scene.outline(found.parked, "ghost"), scene.outline(found.passing, "ghost")]
+}
+
+pub fn of_gap(scene: Scene, line: Line, gap: Gap) -> Band {
+  var parts = heading(report.gap_size(gap), "bad", "{line.name} {report.describe_gap(gap)}.")
+
+  // The gap is drawn 60 pixels long, unless the ends are almost in the same place.
+  focus = Pose { ..gap.wanted, point: (gap.reached.point + gap.wanted.point) / 2.0 }
+  window = Window { scene, corner: first_window, focus, scale: 60.0 / max(gap.distance(), 0.03) }
+  parts.push(window.draw("<use href='#rails'/>", "The center lines at the two ends"))
+  (reached, wanted) = (window.locate(gap.reached.point), window.locate(gap.wanted.point))
+  parts.extend([rule(reached, wanted, "gap dashed"), gap_marker(reached), gap_marker(wanted)])
+  Band { height: band_height, parts }
+}
+
+// A close-up. It's turned so that `focus` points to the right, as the strip diagram does.
+type Window { scene: Scene, corner: Point, focus: Pose, scale: F64 }
+
+fn Window.middle(self) -> Point { @corner + window_size / 2.0 }
+
+fn Window.locate(self, point: Point) -> Point {
+  offset = point - @focus.point
+  @middle() + vec2(@focus.forward().dot(offset), -@focus.forward().cross(offset)) * @scale
+}
+
+fn Window.draw(self, content: Html, caption: Str) -> Html {
+  focus = @scene.locate(@focus.point)
+  zoom = "translate({window_size.x / 2.0} {window_size.y / 2.0}) scale({@scale})"
+  aim = "rotate({px(@focus.heading.to_degrees())}) translate({-focus.x} {-focus.y})"
+  """
+    {box(@corner, window_size, "ground")}
+    <svg x="{@corner.x}" y="{@corner.y}" width="{window_size.x}" height="{window_size.y}">
+    <g transform="{zoom} {aim}" stroke-width="{1.0 / @scale}">{content}</g></svg>
+    {label(@corner + vec2(0.0, window_size.y + 19.0), "note", caption)}
+    """
+}
+
+// The siding, straightened out. `shown` includes any of the train that's beyond the rails.
+type Strip { shown: Span }
+
+fn Strip.locate(self, distance: Meters, y: F64) -> Point {
+  vec2(margin + strip_width * F64(distance - @shown.start) / F64(@shown.length()), y)
+}
+
+fn Strip.stroke(self, span: Span, class: Str) -> Html {
+  line = rule(@locate(span.start, strip_y), @locate(span.end, strip_y), class)
+  "<g stroke-width='12'>{line}</g>"
+}
+
+fn strip_diagram(siding: Siding, line: Line, locomotive_length: Meters) -> List<Html> {
+  rails = Span { start: 0, end: line.length() }
+  train = siding.standing?.span else rails
+
+  // Even rails of no length need a scale.
+  strip = Strip {
+    shown: Span { start: min(train.start, 0), end: max(train.end, max(rails.end, 1)) },
+  }
+
+  var parts: List<Html> = [strip.stroke(rails, "no-standing")]
+  for (span, class) in clear_parts(siding) { parts.push(strip.stroke(span, class)) }
+  if siding.standing is some(standing) { parts.append(strip.train(standing, locomotive_length)) }
+  limits = siding.limits else return parts
+  for (limit, facing) in [(limits.start, 0.0), (limits.end, pi)] {
+    parts.push(
+      rule(strip.locate(limit, strip_y - 32.0), strip.locate(limit, strip_y + 10.0), "ink")
+    )
+    parts.push(limit_marker(strip.locate(limit, strip_y), facing))
+  }
+
+  // The figures are kept from running off either end of the strip.
+  middle = strip.locate(limits.start + limits.length().div(2, :down), strip_y + 26.0)
+  x = middle.x.clamp(margin + 110.0, margin + strip_width - 110.0)
+  parts.push(label(vec2(x, middle.y), "centered", "Stopping limits {report.describe_span(limits)}"))
+  parts
+}
+
+fn Strip.train(self, standing: Standing, locomotive_length: Meters) -> List<Html> {
+  train = standing.train
+  front = @locate(standing.span.start, strip_y - 24.0)
+  coupling = @locate(standing.span.start + locomotive_length * train.locomotives, front.y)
+  rear = @locate(standing.span.end, front.y)
+  consist = report.describe_consist(train.locomotives, train.cars)
+  verdict = "Train {train.name} ({consist}) {report.describe_verdict(standing)}"
+  [
+    box(front, vec2(coupling.x - front.x, 12.0), "locomotive"),
+    box(coupling, vec2(rear.x - coupling.x, 12.0), "car"),
+    label(vec2(margin, 159.0), if standing.fits() { "good" } else { "bad" }, verdict),
+  ]
+}
