@@ -47,7 +47,7 @@ pub fn draw(tags: [Tag], edge: F64) -> List<Html> {
     Callout { anchor, words, class } = tag.callout
     y = edge + edge.sign() * (row_height * F64(tag.row + 1) - tag_height / 2.0)
     leaders.push(rule(anchor, vec2(anchor.x, y), "leader"))
-    leaders.push("<circle class='note' cx='{px(anchor.x)}' cy='{px(anchor.y)}' r='2'/>\n")
+    leaders.push("<circle class='anchor' cx='{px(anchor.x)}' cy='{px(anchor.y)}' r='2.5'/>\n")
     frame = box(vec2(tag.left, y - tag_height / 2.0), vec2(tag.width, tag_height), "tag")
     writing = label(vec2(tag.left + tag.width / 2.0, y + 4.5), "centered", words)
     faces.push("<g class='{class}'>{frame}{writing}</g>")

@@ -25,8 +25,9 @@ pub fn draw(survey: Survey, scene: Scene) -> Band {
   view = View { scene, scale }
   edge = size.y * scale / 2.0 + 12.0
   all_labels = labels(survey, view)
-  above = callouts.arrange(all_labels.filter(callout => callout.anchor.y < 0.0))
-  below = callouts.arrange(all_labels.filter(callout => callout.anchor.y >= 0.0))
+  mean_y = all_labels.sum(callout => callout.anchor.y) / F64(all_labels.size)
+  above = callouts.arrange(all_labels.filter(callout => callout.anchor.y < mean_y))
+  below = callouts.arrange(all_labels.filter(callout => callout.anchor.y >= mean_y))
   middle = padding + callouts.height(above) + edge
   height = middle + edge + callouts.height(below) + 1.5 * padding
   picture: Html = """

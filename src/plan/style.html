@@ -20,6 +20,7 @@ text { font-family: Helvetica, Arial, "Liberation Sans", sans-serif; font-size: 
 .gap { fill: none; stroke: #c4161c; stroke-width: 2 }
 .dashed { stroke-dasharray: 4 3 }
 .leader { stroke: #8d867a; stroke-width: 0.8 }
+.anchor { fill: #26292e; stroke: #ffffff }
 .of-track .tag { fill: #f6ecdb; stroke: #b5ab98 }
 .of-siding .tag { fill: #ffffff; stroke: #2c8657; stroke-width: 1.5 }
 .of-gap .tag { fill: #c4161c }
