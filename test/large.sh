@@ -29,7 +29,8 @@ roads=200
     echo "train T$road on R$road locomotives 3 cars 240"
   done
 } > ladder.yard
-"$PROGRAM" ladder.yard > out
+"$PROGRAM" ladder.yard --svg ladder.svg > out
+test "$(grep -c 'Stopping limits' ladder.svg)" = $roads
 test "$(grep -c 'fits, with' out)" = $roads
 
 cat > far.yard <<END
@@ -40,6 +41,6 @@ siding Far at 10000000 -10000000 heading -360 locomotives 100000
 train Long on Far locomotives 100000 cars 100000
 END
 code=0
-"$PROGRAM" far.yard > out || code=$?
+"$PROGRAM" far.yard --svg far.svg > out || code=$?
 test $code = 1
 grep -q 'no room for 100,*000 locomotives' out

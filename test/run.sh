@@ -33,7 +33,8 @@ siding Loop from W locomotives 2
   curve right radius 200 angle 10
   join E
 END
-expect_exit 0 "$PROGRAM" loop.yard
+expect_exit 0 "$PROGRAM" loop.yard --svg plan.svg
+expect_text plan.svg 'Loop: 31 cars + 2 locomotives'
 expect_text out '331.072 m'
 expect_text out '31 cars + 2 locomotives'
 
