@@ -65,6 +65,10 @@ fn Siding.new(
   locomotives: Count,
   train: Train?,
 ) -> Siding {
+  // No foul that was found is left out.
+  claim result.limits
+    == limits.stopping_limits(room, zones.map(zone => zone.foul), vehicles.car.length)
+
   // The capacity is measured between the very limits that are shown.
   claim match result.limits {
     some(span) => result.capacity == vehicles.capacity(span.length(), result.locomotives)

@@ -38,3 +38,18 @@ test "a siding that fails to close is measured as it lies" {
   siding = only_siding(passing_loop.replace("adjustable\n  curve right radius 200 angle 10", "100"))
   expect siding.limits?.end == 166.8
 }
+
+test "no train stands across a switch in the middle of its siding" {
+  siding = only_siding("""
+    siding Long at 0 0 heading 0 locomotives 0
+      straight 300
+      switch S facing right radius 100 angle 10
+      straight 200
+    track Spur from S
+      straight 100
+    """)
+
+  // A locomotive with one bogie on the toe reaches back 18 m, and needs the clearance beyond that.
+  expect siding.limits == Span { start: 3, end: 281.4 }
+  expect siding.clear_stretches.size == 2
+}
