@@ -15,3 +15,23 @@
 4. A train is marked as fitting only if all of it stands between the stopping limits.
 5. Closing a loop changes the length of its one adjustable straight, and nothing else.
 6. Track ends that fail to meet are shown with their gap, and are never bent together.
+
+## Other rules
+- Ends meet if they're within 5 mm and 0.01°. Even then, nothing is moved.
+- An adjustable straight gets the length, to the millimeter and never below 0, that leaves the
+  smallest gap. If it joins a switch in its own track, it has to come after that switch.
+- A branch that its track fails to reach counts as a short running track, and can be fouled.
+- The limits hold for both kinds of vehicle, even on a siding that allows for no locomotives.
+- A passing vehicle is on a track while either bogie is. So it needs room behind a switch's toe, and
+  runs straight off an open end. Track beyond that isn't known, and fouls nothing.
+- Tracks that cross are on one level, and foul each other.
+- Clearance is judged to the nearest millimeter. Sway and cant have to be included in it.
+- Fouls are found to about a centimeter, on the safe side. Limits are then rounded inward to 0.1 m.
+- A clear stretch has to hold a car. One between two fouls that holds a single vehicle with under a
+  meter to spare may count as fouled.
+- A train's length is the sum of its vehicles' lengths, measured along the center line.
+- A siding takes one train. Its locomotives are toward the siding's start, and without `at` it's
+  drawn up to the far limit.
+- No radius may be less than a vehicle's length, and no width or bogie spacing more than it.
+- A piece's length or radius is at most 100 km, a coordinate 10,000 km, the clearance 10 m and a
+  count 100,000. A vehicle's dimensions are from 1 to 100 m, and a switch's angle from 0.5° to 45°.
