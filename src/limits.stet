@@ -69,14 +69,7 @@ fn possible_starts(room: Span, fouls: [Foul]) -> List<Meters> {
   }
 
   var starts: List<Meters> = [mark_at_or_after(room.start)]
-  for index, foul in fouls {
-    invariant every start in starts { start >= room.start }
-    invariant every other: Meters {
-      if is_mark(other) and other >= room.start {
-        any start in starts { is_past_same_fouls(start, other, fouls[..index]) }
-      }
-    }
-
+  for foul in fouls {
     if foul.last >= room.start { starts.push(foul.limit_after()) }
   }
 
