@@ -16,7 +16,7 @@ const exit_lost_output: u8 = 3
 // Lays out a rail yard, and finds the stopping limits and the capacity of each siding.
 data Options {
   yard: cli.FileOrDash,  // the yard file, or - for standard input
-  svg: cli.FileOrDash?,  // save the plan here, or with -, print it in place of the report
+  svg: cli.FileOrDash?,  // write the plan here
 }
 
 Options is cli.Cli { yard as "YARD", svg as "--svg FILE" }
