@@ -1,5 +1,5 @@
 // Works out all that the report and the plan show.
-import ./fleet { Count, Fleet }
+import ./fleet { Count, Fleet, coupled_length }
 import ./fouling { Conflict, Traffic, Zone }
 import ./layout { Layout, Line }
 import ./limits
@@ -20,6 +20,35 @@ pub data Siding {
   // What would happen just beyond each limit. It's none where the end of the rails sets the limit.
   before_start: Conflict?,
   after_end: Conflict?,
+}
+
+// Whether the capacity is the most whole cars that fit, with the locomotives, between the very
+// limits that are shown.
+spec fn Siding.is_measured_for(self, vehicles: Fleet) -> Bool {
+  span = @limits else return @capacity is none
+  usable = span.end - span.start
+  cars = @capacity else return coupled_length(vehicles, @locomotives, 0) > usable
+  cars >= 0
+    and coupled_length(vehicles, @locomotives, cars) <= usable
+    and coupled_length(vehicles, @locomotives, cars + 1) > usable
+}
+
+// Whether the listed train, and no other, stands here at its full length, and is said to fit
+// exactly when it's between the limits. One that may stand anywhere fits if it's short enough.
+spec fn Siding.judges(self, listed: Train?, vehicles: Fleet) -> Bool {
+  train = listed else return @standing is none
+  standing = @standing else return false
+  whole = coupled_length(vehicles, train.locomotives, train.cars)
+  standing.train == train
+    and standing.span.end - standing.span.start == whole
+    and (if train.at is some(at) { standing.span.start == at })
+    and (standing.verdict is :fits(_))
+      == (@limits is some(span)
+        and span.start <= standing.span.start
+        and standing.span.end <= span.end)
+    and if train.at is none and @limits is some(span) {
+      (standing.verdict is :fits(_)) == (whole <= span.end - span.start)
+    }
 }
 
 pub fn Survey.new(take yard: Yard) -> Survey {
@@ -65,22 +94,12 @@ fn Siding.new(
   locomotives: Count,
   train: Train?,
 ) -> Siding {
+  claim result.line == line and result.locomotives == locomotives
+  claim result.is_measured_for(vehicles) and result.judges(train, vehicles)
+
   // No foul that was found is left out.
   claim result.limits
     == limits.stopping_limits(room, zones.map(zone => zone.foul), vehicles.car.length)
-
-  // The capacity is measured between the very limits that are shown.
-  claim match result.limits {
-    some(span) => result.capacity == vehicles.capacity(span.length(), result.locomotives)
-    none => result.capacity is none
-  }
-
-  // A train is judged by those limits too.
-  claim if result.standing is some(standing) and standing.fits() {
-    result.limits is some(span)
-      and span.start <= standing.span.start
-      and standing.span.end <= span.end
-  }
 
   fouls = zones.map(zone => zone.foul)
   found = limits.stopping_limits(room, fouls, vehicles.car.length)

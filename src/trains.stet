@@ -24,6 +24,7 @@ pub fn Standing.fits(self) -> Bool { @verdict is :fits(_) }
 // A train with no position of its own is drawn up to the far limit.
 pub fn stand(train: Train, vehicles: Fleet, limits: Span?) -> Standing {
   spec whole = coupled_length(vehicles, train.locomotives, train.cars)
+  claim result.train == train
   claim result.span.end - result.span.start == whole
   claim if train.at is some(at) { result.span.start == at }
   claim result.fits()
@@ -33,6 +34,23 @@ pub fn stand(train: Train, vehicles: Fleet, limits: Span?) -> Standing {
   claim if train.at is none and limits is some(span) {
     result.fits()
       == (vehicles.capacity(span.length(), train.locomotives) is some(cars) and train.cars <= cars)
+  }
+
+  claim if train.at is none and limits is some(span) { result.span.end == span.end }
+
+  // The verdict gives the true reason, and the true amount.
+  claim match result.verdict {
+    :fits(spare) => limits is some(span) and spare == span.end - span.start - whole
+    :too_long(excess) => {
+      limits is some(span) and excess > 0 and excess == whole - (span.end - span.start)
+    }
+    :misplaced(overrun) => {
+      limits is some(span)
+        and whole <= span.end - span.start
+        and overrun > 0
+        and (result.span.start + overrun == span.start or result.span.end - overrun == span.end)
+    }
+    :nowhere_to_stand => limits is none
   }
 
   length = vehicles.locomotive.length * train.locomotives + vehicles.car.length * train.cars
