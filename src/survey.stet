@@ -51,7 +51,39 @@ spec fn Siding.judges(self, listed: Train?, vehicles: Fleet) -> Bool {
     }
 }
 
+// Whether the limits are on the rails, and keep the margin from each end that has no switch.
+spec fn Siding.keeps_margin(self, line: Line, margin: Meters) -> Bool {
+  span = @limits else return true
+  (if line.start is :switch(_) { span.start >= 0 } else { span.start >= margin })
+    and if line.end is :switch(_) {
+      span.end <= line.length()
+    } else {
+      span.end + margin <= line.length()
+    }
+}
+
+// Whether these are the results for this line, by what the planner listed for it.
+spec fn Siding.is_for(self, line: Line, yard: Yard) -> Bool {
+  line.role == :siding(@locomotives)
+    and @keeps_margin(line, yard.end_margin)
+    and @is_measured_for(yard.fleet)
+    and @judges(yard.trains.get(line.name), yard.fleet)
+}
+
 pub fn Survey.new(take yard: Yard) -> Survey {
+  claim identical(result.yard, old yard)
+  claim every siding in result.sidings {
+    siding.line < result.layout.lines.size
+      and siding.is_for(result.layout.lines[siding.line], result.yard)
+  }
+
+  // No siding is left out.
+  claim every index, line in result.layout.lines {
+    if line.role is :siding(_) {
+      any siding in result.sidings { siding.line == index }
+    }
+  }
+
   laid = layout.lay_out(yard.tracks)
   traffic = Traffic(laid, yard.fleet)
   var sidings = List<Siding>()
