@@ -45,14 +45,86 @@ fn Gap.is_closed(self) -> Bool {
   @distance() <= meeting_distance and @angle().abs() <= meeting_angle
 }
 
+// Whether a segment has the length and the curvature that the planner listed.
+spec fn is_as_listed(segment: Segment, piece: Piece, adjustable_length: Meters) -> Bool {
+  shape = (segment.length, segment.curvature)
+  match piece {
+    :straight(length) => identical(shape, (F64(length), 0.0))
+    :adjustable => identical(shape, (F64(adjustable_length), 0.0))
+    :curve(bend) => {
+      identical(shape, (F64(bend.radius) * bend.angle, bend.side.sign / F64(bend.radius)))
+    }
+    :switch(Switch { branch, .. }) => {
+      identical(shape, (2.0 * F64(branch.radius) * (branch.angle / 2.0).tan(), 0.0))
+    }
+  }
+}
+
+// A track that starts from a switch has the branch before its pieces.
+spec fn first_piece_index(track: Track) -> Int {
+  if track.start is :from(_) { 1 } else { 0 }
+}
+
+// Whether each of the track's pieces is as listed, and starts just where the one before it ends.
+spec fn has_pieces(segments: [Segment], track: Track, adjustable_length: Meters) -> Bool {
+  first = first_piece_index(track)
+  first + track.pieces.size <= segments.size and every index in first..first + track.pieces.size {
+    is_as_listed(segments[index], track.pieces[index - first], adjustable_length)
+      and if index > 0 {
+        identical(segments[index].start, segments[index - 1].end())
+      } else {
+        track.start is :at(origin) and identical(segments[0].start, origin)
+      }
+  }
+}
+
+spec fn ends_meet(a: Pose, b: Pose) -> Bool {
+  (a.point - b.point).length() <= 0.005
+    and normal_angle(a.heading - b.heading).abs() <= 0.01 * pi / 180.0
+}
+
+// Whether the line is the track, with nothing bent, and has a gap just when its join fails to meet.
+pub spec fn Line.is_laid_from(self, track: Track) -> Bool {
+  segments = @chain.segments
+  count = first_piece_index(track) + track.pieces.size
+  @name == track.name
+    and @role == track.role
+    and has_pieces(segments, track, @adjustable_length else 0)
+    and match @end {
+      :open => track.end is :open and segments.size == count
+      :buffer => track.end is :buffer and segments.size == count
+      :switch(_) => {
+        track.end is :join(_)
+          and segments.size == count + 1
+          and count > 0
+          and ends_meet(segments[count - 1].end(), segments[count].start)
+      }
+      :gap(gap) => {
+        track.end == :join(gap.switch_name)
+          and segments.size == count
+          and count > 0
+          and identical(gap.reached, segments[count - 1].end())
+          and not ends_meet(gap.reached, gap.wanted)
+      }
+    }
+}
+
 // The tracks have to be as `yard_file.parse` returns them.
 pub fn lay_out(tracks: [Track]) -> Layout {
+  claim every track in tracks {
+    any line in result.lines { line.is_laid_from(track) }
+  }
+
   var layout = Layout {}
   for track in tracks { layout.add_track(track) }
   layout
 }
 
 fn Layout.add_track(edit self, track: Track) {
+  spec count = (old @lines).size
+  claim @lines.size > count and @lines[count].is_laid_from(track)
+  claim every index in 0..count { identical(@lines[index], (old @lines)[index]) }
+
   var segments = @place_pieces(track, 0), adjustable_length: Meters? = none
   if track.end is :join(name) and track.pieces.find(:adjustable) is some(index) {
     from_adjustable = segments.last_items(track.pieces.size - index)
@@ -76,6 +148,9 @@ fn Layout.add_track(edit self, track: Track) {
 // Returns the branch that the track starts from, if any, and then a segment for each piece. It also
 // records where the track's switches are, in place of any earlier try.
 fn Layout.place_pieces(edit self, track: Track, adjustable_length: Meters) -> List<Segment> {
+  claim result.size == first_piece_index(track) + track.pieces.size
+  claim has_pieces(result, track, adjustable_length)
+
   var segments = List<Segment>()
   var pose = match track.start {
     :at(origin) => origin

@@ -84,6 +84,10 @@ pub fn Survey.new(take yard: Yard) -> Survey {
     }
   }
 
+  claim every track in result.yard.tracks {
+    any line in result.layout.lines { line.is_laid_from(track) }
+  }
+
   laid = layout.lay_out(yard.tracks)
   traffic = Traffic(laid, yard.fleet)
   var sidings = List<Siding>()
