@@ -1,0 +1,185 @@
+// Yards of every shape, with random sizes, for the slow model to check.
+import random
+import ../yard { Yard }
+import ../yard_file
+
+pub type Shape = spur | closed_loop | broken_loop | ladder | balloon | switch_in_siding | tangle
+
+// `longest` is the length of the longer vehicle, and so the least radius.
+type Dice { rng: random.Rng, longest: F64 = 0.0 }
+
+fn Dice.between(edit self, low: F64, high: F64) -> F64 {
+  (low + (high - low) * @rng.float()).round_to(1)
+}
+
+fn Dice.either(edit self, a: Str, b: Str) -> Text {
+  if @rng.chance(0.5) { a } else { b }
+}
+
+fn Dice.vehicle(edit self) -> Text {
+  length = @between(8.0, 24.0)
+  @longest = max(@longest, length)
+  "length {length} width {@between(2.6, 3.5)} bogies {@between(length * 0.4, length * 0.9)}"
+}
+
+// Half are very tight, since that's where overhang matters most.
+fn Dice.radius(edit self) -> F64 {
+  @between(@longest, if @rng.chance(0.5) { 40.0 } else { 160.0 })
+}
+
+fn Dice.bend(edit self, low: F64, high: F64) -> Text {
+  "radius {@radius()} angle {@between(low, high)}"
+}
+
+fn Dice.straight(edit self, low: F64, high: F64) -> Text { "straight {@between(low, high)}" }
+
+fn Dice.side(edit self) -> Text { @either("left", "right") }
+
+fn Dice.direction(edit self) -> Text { @either("facing", "trailing") }
+
+fn Dice.end(edit self) -> Text { @either("buffer", "") }
+
+fn Dice.origin(edit self) -> Text {
+  "at {@between(-900.0, 900.0)} {@between(-900.0, 900.0)} heading {@between(-180.0, 180.0)}"
+}
+
+fn Dice.spur(edit self) -> Text {
+  """
+    track Main {@origin()}
+      {@straight(40.0, 80.0)}
+      switch S {@direction()} left {@bend(5.0, 30.0)}
+      {@straight(40.0, 80.0)}
+      {@end()}
+    siding Spur from S locomotives 1
+      {@straight(1.0, 40.0)}
+      curve {@side()} {@bend(5.0, 30.0)}
+      {@straight(30.0, 60.0)}
+      {@end()}
+    """
+}
+
+// A broken loop's last curve isn't the one that it needs.
+fn Dice.passing_loop(edit self, is_broken: Bool) -> Text {
+  bend = @bend(10.0, 20.0)
+  spread = @straight(15.0, 35.0)
+  """
+    track Main {@origin()}
+      switch W facing left {bend}
+      {@straight(130.0, 180.0)}
+      switch E trailing left {bend}
+    siding Loop from W locomotives 1
+      {spread}
+      curve right {bend}
+      straight adjustable
+      curve right {if is_broken { @bend(10.0, 20.0) } else { bend }}
+      {spread}
+      join E
+    """
+}
+
+fn Dice.ladder(edit self) -> Text {
+  bend = @bend(14.0, 20.0)
+  spread = @straight(14.0, 20.0)
+  """
+    track Main {@origin()}
+      switch W1 facing left {bend}
+      {@straight(240.0, 270.0)}
+      switch E1 trailing left {bend}
+    siding Outer from W1 locomotives 1
+      {spread}
+      switch W2 facing right {bend}
+      {spread}
+      curve right {bend}
+      straight adjustable
+      curve right {bend}
+      {spread}
+      switch E2 trailing right {bend}
+      {spread}
+      join E1
+    siding Inner from W2 locomotives 1
+      straight adjustable
+      join E2
+    """
+}
+
+// The first straight ends where a circle of the switch's radius touches both of its tangents.
+fn Dice.balloon(edit self) -> Text {
+  radius = @between(@longest, 50.0)
+  degrees = @between(30.0, 45.0)
+  slope = (degrees / 2.0).to_radians().tan()
+  """
+    siding Balloon {@origin()} locomotives 1
+      {@straight(1.0, 60.0)}
+      switch B facing left radius {radius} angle {degrees}
+      straight {(radius / slope - radius * slope).to_fixed(3)}
+      curve left radius {radius} angle {180.0 + degrees}
+      straight adjustable
+      join B
+    """
+}
+
+// There's a curve just behind the toe, so a vehicle that takes the switch has its far bogie on it.
+fn Dice.switch_in_siding(edit self) -> Text {
+  var pieces: List<Text> = [
+    @straight(40.0, 90.0),
+    "curve {@side()} {@bend(20.0, 60.0)}",
+    @straight(0.5, 4.0),
+  ]
+  direction = @direction()
+  pieces.extend(["switch S {direction} left {@bend(10.0, 30.0)}", @straight(40.0, 90.0)])
+  if direction == "trailing" { pieces.reverse() }
+  """
+    siding Long {@origin()} locomotives 1
+      {pieces.join("\n")}
+      {@end()}
+    track Spur from S
+      {@straight(10.0, 40.0)}
+      {@end()}
+    """
+}
+
+// Sidings that branch and wander at random, and cross each other wherever they happen to.
+fn Dice.tangle(edit self) -> Text {
+  var lines = List<Text>(), starts: List<Text> = [@origin()], switches = 0
+  while starts.pop() is some(start) {
+    lines.push("siding T{lines.size} {start} locomotives 0")
+    for _ in 0..@rng.between(2, 6) {
+      roll = @rng.below(4)
+      if roll == 0 and switches < 3 {
+        switches += 1
+        lines.push("switch S{switches} {@direction()} {@side()} {@bend(5.0, 45.0)}")
+        starts.push("from S{switches}")
+      } else if roll == 1 {
+        lines.push("curve {@side()} radius {@between(@longest, 40.0)} angle {@between(5.0, 200.0)}")
+      } else {
+        lines.push(@straight(0.5, if roll == 2 { 6.0 } else { 60.0 }))
+      }
+    }
+
+    lines.push(@end())
+  }
+
+  lines.join("\n")
+}
+
+pub fn any_yard(shape: Shape, seed: Int) -> Yard {
+  var dice = Dice { rng: random.stream(seed, Int(shape)) }
+  settings = """
+    clearance {dice.between(0.1, 0.9)}
+    end-margin {dice.between(0.0, 5.0)}
+    car {dice.vehicle()}
+    locomotive {dice.vehicle()}
+    """
+  tracks = match shape {
+    :spur => dice.spur()
+    :closed_loop => dice.passing_loop(is_broken: false)
+    :broken_loop => dice.passing_loop(is_broken: true)
+    :ladder => dice.ladder()
+    :balloon => dice.balloon()
+    :switch_in_siding => dice.switch_in_siding()
+    :tangle => dice.tangle()
+  }
+
+  mirrored = tracks.replace("left", "?").replace("right", "left").replace("?", "right")
+  yard_file.parse("{settings}\n{dice.either(tracks, mirrored)}")
+}
