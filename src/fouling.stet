@@ -8,7 +8,7 @@ import ./fleet { Fleet, Vehicle }
 import ./geometry { Chain }
 import ./layout { Layout }
 import ./limits { Foul }
-import ./overhang { swept_bounds }
+import ./overhang { position_from_bogie, swept_bounds }
 import ./rectangle { Rectangle }
 import ./routes { Route }
 import ./units { Meters, Span }
@@ -45,11 +45,18 @@ pub fn Traffic.new(layout: Layout, fleet: Fleet) -> Traffic {
   for index, route in traffic.routes {
     line = layout.lines[route.line]
     for vehicle in [fleet.car, fleet.locomotive] {
-      to_bogie = F64(vehicle.bogie_spacing) / 2.0
-      past_end = if line.end is :buffer { -F64(vehicle.length) / 2.0 } else { to_bogie }
-      to = line.chain.length() + past_end
-      if -to_bogie <= to {
-        traffic.passages.push(traffic.passage(index, vehicle, -to_bogie, to))
+      end = route.offset + line.chain.length()
+      from = position_from_bogie(route.chain, vehicle, route.offset, -1.0)
+      to = if line.end is :buffer {
+        end - F64(vehicle.length) / 2.0
+      } else {
+        position_from_bogie(route.chain, vehicle, end, 1.0)
+      }
+
+      if from <= to {
+        traffic.passages.push(
+          traffic.passage(index, vehicle, from - route.offset, to - route.offset)
+        )
       }
     }
   }

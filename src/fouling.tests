@@ -1,11 +1,11 @@
 import ./samples { balloon, passing_loop, yard_of }
 
-// Returns where a car would foul on the track that's listed last.
-fn car_zones(tracks: Str) -> List<Zone> {
+// Returns where a car would foul on a line, or else on the track that's listed last.
+fn car_zones(tracks: Str, line: Size? = none) -> List<Zone> {
   yard = yard_of(tracks)
   laid = layout.lay_out(yard.tracks)
   Traffic(laid, yard.fleet)
-    .fouling_zones(laid, yard.tracks.size - 1, yard.fleet.car, yard.clearance)
+    .fouling_zones(laid, line else (yard.tracks.size - 1), yard.fleet.car, yard.clearance)
 }
 
 const main_line = "track Main at 0 0 heading 0\nstraight 300"
@@ -52,4 +52,48 @@ test "a loop fouls the main line at both ends" {
 test "a balloon loop fouls itself, but a horseshoe doesn't" {
   expect car_zones(balloon).size == 2
   expect car_zones("{main_line}\ncurve left radius 22 angle 180\nstraight 100").is_empty()
+}
+
+// The switch is in the middle of line 0, and these pieces are just behind its toe.
+fn switch_after(direction: Str, behind_toe: [Text]) -> Text {
+  switch = "switch S {direction} right radius 100 angle 10"
+  var pieces: List<Text> = ["straight 100"]
+  pieces.extend(behind_toe)
+  pieces.extend([switch, "straight 100"])
+  if direction == "trailing" { pieces.reverse() }
+  "track Long at 0 0 heading 0\n{pieces.join("\n")}\ntrack Spur from S\nstraight 50"
+}
+
+test "a vehicle with one bogie on a toe reaches further back around a curve than on a straight" {
+  // The toe is at 146.077 m. The locomotive's middle is 22 asin(7 / 22) = 7.124 m behind it, and
+  // not 7 m. Its inner corner clears a car's end if their middles are 45.34° apart, or 17.409 m.
+  zones = car_zones(switch_after("facing", ["curve left radius 22 angle 120"]), 0)
+  expect 116.02 <= zones[0].foul.first <= 116.046
+}
+
+test "a vehicle that's leaving by a switch has its far bogie on the next track, however it winds" {
+  direction = each("facing", "trailing")
+  winding = List.filled_by(60, index => {
+    Text(if index % 2 == 0 { "straight 0.1" } else { "curve left radius 22 angle 1" })
+  })
+
+  yard = yard_of(switch_after(direction, winding))
+  laid = layout.lay_out(yard.tracks)
+  traffic = Traffic(laid, yard.fleet)
+  long = laid.lines[0].chain
+  toe = laid.switches["S"].branch.start.point
+  on_spur = traffic.passages.filter(passage => traffic.routes[passage.route].line == 1)
+  expect on_spur.size == 2
+  for passage in on_spur {
+    route = traffic.routes[passage.route]
+    body = overhang.body_at(route.chain, passage.vehicle, route.offset + passage.from)
+    to_bogie = body.axis * (F64(passage.vehicle.bogie_spacing) / 2.0)
+    expect (body.center + to_bogie - toe).length() < 1e-4
+
+    // The toe is 100 m and the switch's straight route from one end of the line.
+    through = 100.0 + 200.0 * F64(5).to_radians().tan()
+    behind = through - 2.0 * passage.from
+    far_bogie = long.pose_at(if direction == "facing" { long.length() - behind } else { behind })
+    expect (body.center - to_bogie - far_bogie.point).length() < 1e-4
+  }
 }

@@ -27,6 +27,19 @@ pub fn body_at(chain: Chain, vehicle: Vehicle, position: F64) -> Rectangle {
   }
 }
 
+// Returns the position of a vehicle that has one bogie at `bogie`. The other is ahead of it if
+// `direction` is 1, and behind it if that's -1.
+pub fn position_from_bogie(chain: Chain, vehicle: Vehicle, bogie: F64, direction: F64) -> F64 {
+  spacing = F64(vehicle.bogie_spacing)
+  fixed = chain.pose_at(bogie).point
+  var by_rail = spacing
+  for _ in 0..max_rounds {
+    by_rail += spacing - (chain.pose_at(bogie + direction * by_rail).point - fixed).length()
+  }
+
+  bogie + direction * by_rail / 2.0
+}
+
 // Returns a rectangle that holds the vehicle at every position from `from` to `to`. It's exact on a
 // straight, and on a curve it tightens as the two come together.
 pub fn swept_bounds(chain: Chain, vehicle: Vehicle, from: F64, to: F64) -> Rectangle {
