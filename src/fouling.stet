@@ -39,20 +39,15 @@ pub type Traffic { routes: List<Route>, passages: List<Passage> = [] }
 
 // A vehicle is on a line for as long as either bogie is, but it can't pass a buffer stop.
 pub fn Traffic.new(layout: Layout, fleet: Fleet) -> Traffic {
-  // On the tightest curve, the bogies are 5% further apart by rail than their spacing.
-  overrun = 1.05 * F64(max(fleet.car.bogie_spacing, fleet.locomotive.bogie_spacing))
+  overrun = max(reach_from_bogie(fleet.car), reach_from_bogie(fleet.locomotive))
   var traffic = Traffic { routes: routes.all_routes(layout, overrun) }
   for index, route in traffic.routes {
-    line = layout.lines[route.line]
+    end = route.offset + layout.lines[route.line].chain.length()
     for vehicle in [fleet.car, fleet.locomotive] {
-      end = route.offset + line.chain.length()
-      from = position_from_bogie(route.chain, vehicle, route.offset, -1.0)
-      to = if line.end is :buffer {
-        end - F64(vehicle.length) / 2.0
-      } else {
-        position_from_bogie(route.chain, vehicle, end, 1.0)
-      }
-
+      enters = position_from_bogie(route.chain, vehicle, route.offset, -1.0)
+      leaves = position_from_bogie(route.chain, vehicle, end, 1.0)
+      from = max(enters, route.buffer_behind + F64(vehicle.length) / 2.0)
+      to = min(leaves, route.buffer_ahead - F64(vehicle.length) / 2.0)
       if from <= to {
         traffic.passages.push(
           traffic.passage(index, vehicle, from - route.offset, to - route.offset)
@@ -62,6 +57,12 @@ pub fn Traffic.new(layout: Layout, fleet: Fleet) -> Traffic {
   }
 
   traffic
+}
+
+// Returns how far a vehicle's far end or far bogie can be from its near bogie, by rail. On the
+// tightest curve, the bogies are 5% further apart by rail than their spacing.
+fn reach_from_bogie(vehicle: Vehicle) -> F64 {
+  1.05 * F64(vehicle.bogie_spacing + vehicle.length) / 2.0
 }
 
 fn Traffic.passage(self, index: Size, vehicle: Vehicle, from: F64, to: F64) -> Passage {

@@ -97,3 +97,16 @@ test "a vehicle that's leaving by a switch has its far bogie on the next track, 
     expect (body.center - to_bogie - far_bogie.point).length() < 1e-4
   }
 }
+
+test "a vehicle that's leaving by a switch stops at a buffer on the next track" {
+  // A locomotive with one bogie on the toe would reach 18 m, which is 2 m past the buffer. The
+  // parked car's side is 1.35 m past it.
+  (end, is_clear) = each(("buffer", true), ("", false))
+  headshunt = "track Main at 0 0 heading 0\nswitch S trailing left radius 100 angle 10\nstraight 16"
+  branch = each(
+    "track Spur from S\nstraight 50",
+    "track Lead at -9.715 3.256 heading -10\nstraight 10\njoin S",
+  )
+  across = "track Across at 36.498 -50 heading 90\nstraight 100"
+  expect car_zones("{headshunt}\n{end}\n{branch}\n{across}").is_empty() == is_clear
+}

@@ -3,13 +3,14 @@
 import ./geometry { Chain, Pose, Segment }
 import ./layout { Joint, Layout }
 
-// The line starts `offset` meters along the chain.
-pub data Route { line: Size, chain: Chain, offset: F64 }
+// The line starts `offset` meters along the chain. The buffer stops are measured along it too, and
+// are infinitely far where there are none.
+pub data Route { line: Size, chain: Chain, offset: F64, buffer_behind: F64, buffer_ahead: F64 }
 
 // A segment as it's traveled, and the joint that it leads to.
 data Link { segment: Segment, to: Joint }
 
-type Network { links: Map<Joint, List<Link>> = Map() }
+type Network { links: Map<Joint, List<Link>> = Map(), buffers: Set<Joint> = Set() }
 
 // Each route reaches at least `overrun` meters beyond its line.
 pub fn all_routes(layout: Layout, overrun: F64) -> List<Route> {
@@ -27,7 +28,13 @@ pub fn all_routes(layout: Layout, overrun: F64) -> List<Route> {
       approach = before.segments.reversed().map(segment => segment.reversed())
       for after in network.walks(last, overrun) {
         chain = Chain(approach + segments + after.segments)
-        routes.push(Route { line: index, chain, offset: before.length })
+        routes.push(Route {
+          line: index,
+          chain,
+          offset: before.length,
+          buffer_behind: before.length - before.to_buffer,
+          buffer_ahead: before.length + line.chain.length() + after.to_buffer,
+        })
       }
     }
   }
@@ -52,13 +59,23 @@ fn Network.new(layout: Layout) -> Network {
       network.links.get_or_insert(start, []).push(Link { segment, to: end })
       network.links.get_or_insert(end, []).push(Link { segment: segment.reversed(), to: start })
     }
+
+    if line.end is :buffer {
+      network.buffers.add(Joint { line: line_index, index: line.chain.segments.size })
+    }
   }
 
   network
 }
 
 // Some track that has been followed, and where that has led.
-data Walk { joint: Joint, pose: Pose, segments: List<Segment> = [], length: F64 = 0.0 }
+data Walk {
+  joint: Joint,
+  pose: Pose,
+  segments: List<Segment> = [],
+  length: F64 = 0.0,
+  to_buffer: F64 = F64.infinity(),
+}
 
 fn Walk.then(self, link: Link) -> Walk {
   Walk {
@@ -79,9 +96,12 @@ fn Network.walks(self, start: Walk, length: F64) -> List<Walk> {
     }
 
     forward = walk.pose.forward()
-    var onward = @links[walk.joint].filter(link => link.segment.start.forward().dot(forward) > 0.0)
+    onward = @links[walk.joint].filter(link => link.segment.start.forward().dot(forward) > 0.0)
     if onward.is_empty() {
-      onward.push(Link { segment: Segment { start: walk.pose, length }, to: walk.joint })
+      var off_rails =
+        walk.then(Link { segment: Segment { start: walk.pose, length }, to: walk.joint })
+      if @buffers.has(walk.joint) { off_rails.to_buffer = walk.length }
+      finished.push(off_rails)
     }
 
     for link in onward { pending.push(walk.then(link)) }
