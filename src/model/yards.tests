@@ -3,7 +3,16 @@ import random
 import ../yard { Yard }
 import ../yard_file
 
-pub type Shape = spur | closed_loop | broken_loop | ladder | balloon | switch_in_siding | tangle
+pub type Shape =
+  | spur
+  | converging
+  | closed_loop
+  | broken_loop
+  | ladder
+  | balloon
+  | switch_in_siding
+  | headshunt
+  | tangle
 
 // `longest` is the length of the longer vehicle, and so the least radius.
 type Dice { rng: random.Rng, longest: F64 = 0.0 }
@@ -58,14 +67,34 @@ fn Dice.spur(edit self) -> Text {
     """
 }
 
+// The siding leaves the main line, runs beside it, and then both curve toward each other until they
+// cross. So one limit is set by a switch, and the other by two curves.
+fn Dice.converging(edit self) -> Text {
+  radius = @between(40.0, 160.0)
+  degrees = @between(14.0, 20.0)
+  """
+    track Main {@origin()}
+      straight 30
+      switch S facing left radius {radius} angle {degrees}
+      straight 150
+      curve left radius {radius} angle 60
+    siding Spur from S locomotives 1
+      straight 16
+      curve right radius {radius} angle {degrees}
+      straight 105
+      curve right radius {radius} angle 60
+    """
+}
+
 // A broken loop's last curve isn't the one that it needs.
 fn Dice.passing_loop(edit self, is_broken: Bool) -> Text {
-  bend = @bend(10.0, 20.0)
+  radius = @radius()
+  bend = "radius {radius} angle {@between(10.0, 20.0)}"
   spread = @straight(15.0, 35.0)
   """
     track Main {@origin()}
       switch W facing left {bend}
-      {@straight(130.0, 180.0)}
+      {@straight(0.7 * radius + 80.0, 0.7 * radius + 140.0)}
       switch E trailing left {bend}
     siding Loop from W locomotives 1
       {spread}
@@ -78,12 +107,13 @@ fn Dice.passing_loop(edit self, is_broken: Bool) -> Text {
 }
 
 fn Dice.ladder(edit self) -> Text {
-  bend = @bend(14.0, 20.0)
+  radius = @radius()
+  bend = "radius {radius} angle {@between(14.0, 20.0)}"
   spread = @straight(14.0, 20.0)
   """
     track Main {@origin()}
       switch W1 facing left {bend}
-      {@straight(240.0, 270.0)}
+      {@straight(1.4 * radius + 90.0, 1.4 * radius + 140.0)}
       switch E1 trailing left {bend}
     siding Outer from W1 locomotives 1
       {spread}
@@ -138,6 +168,21 @@ fn Dice.switch_in_siding(edit self) -> Text {
     """
 }
 
+// The main line ends soon after its switch, and a siding passes close behind that end.
+fn Dice.headshunt(edit self) -> Text {
+  beyond_toe = @between(0.5, 20.0)
+  """
+    track Main at 0 0 heading 0
+      switch S trailing left radius 100 angle 10
+      straight {beyond_toe}
+      {@either("buffer", @end())}
+    track Spur from S
+      straight 30
+    siding Behind at {(17.5 + beyond_toe + @between(1.0, 5.0)).to_fixed(1)} -60 heading 90 locomotives 0
+      straight 100
+    """
+}
+
 // Sidings that branch and wander at random, and cross each other wherever they happen to.
 fn Dice.tangle(edit self) -> Text {
   var lines = List<Text>(), starts: List<Text> = [@origin()], switches = 0
@@ -172,11 +217,13 @@ pub fn any_yard(shape: Shape, seed: Int) -> Yard {
     """
   tracks = match shape {
     :spur => dice.spur()
+    :converging => dice.converging()
     :closed_loop => dice.passing_loop(is_broken: false)
     :broken_loop => dice.passing_loop(is_broken: true)
     :ladder => dice.ladder()
     :balloon => dice.balloon()
     :switch_in_siding => dice.switch_in_siding()
+    :headshunt => dice.headshunt()
     :tangle => dice.tangle()
   }
 

@@ -1,0 +1,224 @@
+// Checks the stopping limits against the slow model. It drives vehicles over every road, stands
+// others on the sidings, and measures between their outlines.
+import ../fleet { Vehicle }
+import ../survey { Siding, Survey }
+import ../units { Meters, Span, to_meters }
+import ../yard { Yard }
+import ./rails { Place, Rail, Road, Spot, lay_roads, plot, spot_at }
+import ./yards { Shape, any_yard }
+
+// Returns where `is_past` first holds, to a ten-thousandth of the range.
+fn bisect(low: F64, high: F64, is_past: fn(F64) -> Bool) -> F64 {
+  var before = low, past = high
+  for _ in 0..14 {
+    middle = (before + past) / 2.0
+    if is_past(middle) { past = middle } else { before = middle }
+  }
+
+  past
+}
+
+// Returns how far each bogie is from the vehicle's middle, by rail.
+fn bogie_reach(rails: [Rail], vehicle: Vehicle, middle: F64) -> F64 {
+  spacing = F64(vehicle.bogie_spacing)
+  bisect(spacing * 0.5, spacing * 0.55, reach => {
+    spot_at(rails, middle - reach).to(spot_at(rails, middle + reach)) >= spacing
+  })
+}
+
+// The corners go counterclockwise.
+pub fn outline(rails: [Rail], vehicle: Vehicle, middle: F64) -> [Spot; 4] {
+  reach = bogie_reach(rails, vehicle, middle)
+  (rear, front) = (spot_at(rails, middle - reach), spot_at(rails, middle + reach))
+  unit = (front - rear) / rear.to(front)
+  along = unit * (F64(vehicle.length) / 2.0)
+  across = Spot { x: -unit.y, y: unit.x } * (F64(vehicle.width) / 2.0)
+  center = (rear + front) / 2.0
+  [
+    center + along + across,
+    center - along + across,
+    center - along - across,
+    center + along - across,
+  ]
+}
+
+fn distance_to_side(spot: Spot, a: Spot, b: Spot) -> F64 {
+  share = ((spot.x - a.x) * (b.x - a.x) + (spot.y - a.y) * (b.y - a.y)) / a.to(b).powi(2)
+  spot.to(a + (b - a) * share.clamp(0.0, 1.0))
+}
+
+fn is_right_of(spot: Spot, a: Spot, b: Spot) -> Bool {
+  (b.x - a.x) * (spot.y - a.y) < (b.y - a.y) * (spot.x - a.x)
+}
+
+// This is 0 if they overlap.
+fn air_between(first: [Spot; 4], second: [Spot; 4]) -> F64 {
+  var least = F64.infinity(), is_apart = false
+  for (sides, corners) in [(first, second), (second, first)] {
+    for side in 0..4 {
+      (a, b) = (sides[side], sides[(side + 1) % 4])
+      if corners.all(corner => is_right_of(corner, a, b)) { is_apart = true }
+      for corner in corners { least = min(least, distance_to_side(corner, a, b)) }
+    }
+  }
+
+  if is_apart { least } else { 0.0 }
+}
+
+// A way onward from the end of a road, and how far along it the buffer stop is, if there's one.
+data Way { rails: List<Rail> = [], to_buffer: F64 = F64.infinity() }
+
+// Follows each rail that begins where the last one ends, for longer than any vehicle.
+fn ways_from(roads: [Road], place: Place, wanted: F64 = 30.0) -> List<Way> {
+  if wanted <= 0.0 { return [Way {}] }
+  var ways = List<Way>()
+  for road in roads {
+    for laid in road.rails {
+      for rail in [laid, laid.reversed()] {
+        if not rail.start.meets(place) { continue }
+        for rest in ways_from(roads, rail.end, wanted - rail.length) {
+          ways.push(Way { rails: [rail] + rest.rails, to_buffer: rail.length + rest.to_buffer })
+        }
+      }
+    }
+  }
+
+  if not ways.is_empty() { return ways }
+  is_stopped = roads.any(road => road.track.end is :buffer and road.end().meets(place))
+  [
+    Way {
+      rails: [plot(place, wanted, 0.0)],
+      to_buffer: if is_stopped { 0.0 } else { F64.infinity() },
+    },
+  ]
+}
+
+// A vehicle whose middle runs from `first` to `last`. Its road starts `offset` along the rails.
+data Run { road: Size, rails: List<Rail>, offset: F64, vehicle: Vehicle, first: F64, last: F64 }
+
+// A vehicle is on a road while either bogie is.
+fn runs_over(roads: [Road], index: Size, vehicle: Vehicle) -> List<Run> {
+  road = roads[index]
+  (length, spacing) = (F64(vehicle.length), F64(vehicle.bogie_spacing))
+  var runs = List<Run>()
+  for before in ways_from(roads, road.rails[0].start.reversed()) {
+    for after in ways_from(roads, road.end()) {
+      rails = before.rails.reversed().map(rail => rail.reversed()) + road.rails + after.rails
+      start = before.rails.sum(rail => rail.length)
+      end = start + road.length()
+      enters = bisect(start - spacing, start, at => at + bogie_reach(rails, vehicle, at) >= start)
+      leaves = bisect(end, end + spacing, at => at - bogie_reach(rails, vehicle, at) >= end)
+      first = max(enters, start - before.to_buffer + length / 2.0)
+      last = min(leaves, end + after.to_buffer - length / 2.0)
+      if first <= last {
+        runs.push(Run { road: index, rails, offset: start, vehicle, first, last })
+      }
+    }
+  }
+
+  runs
+}
+
+data Model { yard: Yard, roads: List<Road>, runs: List<Run> }
+
+fn Model.new(yard: Yard) -> Model {
+  roads = lay_roads(yard)
+  var runs = List<Run>()
+  for index in 0..roads.size {
+    runs.append(runs_over(roads, index, yard.fleet.car))
+    runs.append(runs_over(roads, index, yard.fleet.locomotive))
+  }
+
+  Model { yard, roads, runs }
+}
+
+// Returns the least air that's found between a parked vehicle and the traffic, and stops at the
+// first that's under `needed`. No corner moves twice as far as its vehicle, so where there's air to
+// spare, a step of half of that can't pass a foul.
+fn Model.least_air(self, road: Size, vehicle: Vehicle, near_end: F64, needed: F64) -> F64 {
+  middle = near_end + F64(vehicle.length) / 2.0
+  parked = outline(@roads[road].rails, vehicle, middle)
+  center = (parked[0] + parked[2]) / 2.0
+  var least = F64.infinity()
+  for run in @runs {
+    lengths = F64(vehicle.length + run.vehicle.length)
+    var at = run.first
+    loop {
+      // A vehicle on the same road is only ahead or behind, unless the road has come back around.
+      is_in_line = run.road == road and (at - run.offset - middle).abs() < lengths + needed
+      var air = if is_in_line { 2.0 } else { spot_at(run.rails, at).to(center) - lengths * 0.7 }
+      if air < 2.0 {
+        air = air_between(parked, outline(run.rails, run.vehicle, at))
+      }
+
+      least = min(least, air)
+      if least < needed { return least }
+      if at == run.last { break }
+      at = min(at + max((air - needed) / 2.0, 0.01), run.last)
+    }
+  }
+
+  least
+}
+
+// Returns whether a vehicle is clear with its nearer end at each tenth of a meter in the span.
+fn Model.clear_marks(self, road: Size, vehicle: Vehicle, span: Span, needed: F64) -> List<Bool> {
+  var marks = List<Bool>()
+  count = (span.length() - vehicle.length).units.floor_div(100) + 1
+  while marks.size < count {
+    air = @least_air(road, vehicle, F64(span.start) + F64(marks.size) / 10.0, needed)
+    more = (min(air - needed, 10.0) / 4.0 / 0.1).floor().to_int_clamped(0, count - marks.size - 1)
+    marks.grow_by(1 + more, air >= needed)
+  }
+
+  marks
+}
+
+fn Model.is_clear(self, road: Size, span: Span, needed: F64) -> Bool {
+  [@yard.fleet.car, @yard.fleet.locomotive].all(
+    vehicle => @clear_marks(road, vehicle, span, needed).all(is_clear => is_clear)
+  )
+}
+
+// The part of a road that's far enough from the ends of its rails, cut to whole tenths of a meter.
+fn Model.room(self, index: Size) -> Span {
+  road = @roads[index]
+  length = to_meters(road.length())
+  end = if road.is_joined { length } else { length - @yard.end_margin }
+  Span {
+    start: if road.track.start is :from(_) { 0 } else { @yard.end_margin },
+    end: Meters.units(end.units.floor_div(100) * 100),
+  }
+}
+
+fn Model.check(self, siding: Siding) {
+  road = siding.line
+  room = @room(road)
+  clearance = F64(@yard.clearance)
+
+  // The model is good to about 2 mm, and the program rounds to the nearest.
+  for span in siding.clear_stretches {
+    expect room.covers(span) and @is_clear(road, span, clearance - 0.003)
+  }
+
+  limits = siding.limits else return
+  expect siding.clear_stretches.has(limits)
+  for (limit, inward) in [(limits.start, 1.0), (limits.end, -1.0)] {
+    if limit == room.start or limit == room.end { continue }
+    expect [@yard.fleet.car, @yard.fleet.locomotive].any(vehicle => {
+      middle = F64(limit) + inward * (F64(vehicle.length) / 2.0 - 0.15)
+      @least_air(road, vehicle, middle - F64(vehicle.length) / 2.0, clearance) < clearance
+    })
+  }
+}
+
+test "vehicles are clear all the way between the limits, and foul just beyond them" {
+  set_time_limit(120s)
+  shape = each(Shape.all)
+  yard = any_yard(shape, each(0..24))
+  model = Model(yard)
+  sidings = Survey(yard).sidings
+  expect sidings.size == yard.tracks.count(track => track.role is :siding(_))
+  if shape is :converging { expect sidings[0].limits is not none }
+  for siding in sidings { model.check(siding) }
+}
