@@ -31,3 +31,11 @@ test "there are no limits where no car could stand" {
   expect stopping_limits(room, [car_fouls(0, 489.05)], 11) is none
   expect stopping_limits(Span { start: 3, end: -2 }, [], 11) is none
 }
+
+test "a stretch inside a locomotive's foul counts, as far as no locomotive fits in it" {
+  locomotive = Foul { first: 0, last: 478, vehicle_length: 22 }
+  ends = Span { start: 0, end: 480 }
+  expect stopping_limits(ends, [locomotive, car_fouls(0, 40), car_fouls(45, 489)], 11)
+    == Span { start: 40.1, end: 55.9 }
+  expect stopping_limits(ends, [locomotive, car_fouls(0, 40)], 11) == Span { start: 40.1, end: 62 }
+}

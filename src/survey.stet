@@ -12,9 +12,9 @@ pub data Survey { yard: Yard, layout: Layout, sidings: List<Siding> }
 pub data Siding {
   line: Size,
   locomotives: Count,
-  clear_stretches: List<Span>,
-  limits: Span?,   // none if there's nowhere for a car to stand
-  capacity: Int?,  // none if there's no room for the locomotives
+  clear_stretches: List<Span>,  // those at whose start neither kind of vehicle would foul
+  limits: Span?,                // none if there's nowhere for a car to stand
+  capacity: Int?,               // none if there's no room for the locomotives
   standing: Standing?,
 
   // What would happen just beyond each limit. It's none where the end of the rails sets the limit.
@@ -138,11 +138,12 @@ fn Siding.new(
     == limits.stopping_limits(room, zones.map(zone => zone.foul), vehicles.car.length)
 
   fouls = zones.map(zone => zone.foul)
+  stretches = limits.clear_stretches(room, fouls, vehicles.car.length)
   found = limits.stopping_limits(room, fouls, vehicles.car.length)
   Siding {
     line,
     locomotives,
-    clear_stretches: limits.clear_stretches(room, fouls, vehicles.car.length),
+    clear_stretches: stretches.filter(span => not fouls.any(foul => foul.includes(span.start))),
     limits: found,
     capacity: if found is some(span) {
       vehicles.capacity(span.length(), locomotives)
@@ -151,7 +152,9 @@ fn Siding.new(
     },
     standing: train.map(listed => trains.stand(listed, vehicles, found)),
     before_start: zones.first_where(zone => found?.start == zone.foul.limit_after())?.at_last,
-    after_end: zones.first_where(zone => found?.end == zone.foul.limit_before())?.at_first,
+    after_end: zones.first_where(
+      zone => found is some(span) and span.end == zone.foul.limit_before(span.start)
+    )?.at_first,
   }
 }
 

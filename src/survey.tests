@@ -53,3 +53,18 @@ test "no train stands across a switch in the middle of its siding" {
   expect siding.limits == Span { start: 3, end: 281.4 }
   expect siding.clear_stretches.size == 2
 }
+
+test "a stretch between two crossings counts if it holds a car, though it holds no locomotive" {
+  // Passing cars and the clearance take up 2.15 m on each side of a crossing.
+  (east, end) = each((Meters(26.5), Meters(24.3)), (Meters(30), Meters(27.8)))
+  siding = only_siding("""
+    track West at 10 -50 heading 90
+      straight 100
+    track East at {east} -50 heading 90
+      straight 100
+    siding Between at 0 0 heading 0 locomotives 0
+      straight 40
+    """)
+  expect siding.limits == Span { start: 12.2, end } and siding.capacity == 1
+  expect siding.before_start?.line == 0 and siding.after_end?.line == 1
+}

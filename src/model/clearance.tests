@@ -191,6 +191,24 @@ fn Model.room(self, index: Size) -> Span {
   }
 }
 
+// Returns the length of the longest span in which each vehicle is clear wherever it fits.
+fn Model.longest_clear(self, road: Size, needed: F64) -> F64 {
+  room = @room(road)
+  kinds = [@yard.fleet.car, @yard.fleet.locomotive].map(
+    vehicle => (vehicle.length.units / 100, @clear_marks(road, vehicle, room, needed))
+  )
+  var longest = 0, start = 0
+  for end in 0..=room.length().units / 100 {
+    for (length, marks) in kinds {
+      if end >= length and not marks[end - length] { start = max(start, end - length + 1) }
+    }
+
+    longest = max(longest, end - start)
+  }
+
+  F64(longest) / 10.0
+}
+
 fn Model.check(self, siding: Siding) {
   road = siding.line
   room = @room(road)
@@ -202,7 +220,7 @@ fn Model.check(self, siding: Siding) {
   }
 
   limits = siding.limits else return
-  expect siding.clear_stretches.has(limits)
+  expect room.covers(limits) and @is_clear(road, limits, clearance - 0.003)
   for (limit, inward) in [(limits.start, 1.0), (limits.end, -1.0)] {
     if limit == room.start or limit == room.end { continue }
     expect [@yard.fleet.car, @yard.fleet.locomotive].any(vehicle => {
@@ -221,4 +239,21 @@ test "vehicles are clear all the way between the limits, and foul just beyond th
   expect sidings.size == yard.tracks.count(track => track.role is :siding(_))
   if shape is :converging { expect sidings[0].limits is not none }
   for siding in sidings { model.check(siding) }
+}
+
+test "no longer clear stretch is passed over" {
+  set_time_limit(120s)
+  yard = any_yard(each(Shape.all), each(0..10))
+  model = Model(yard)
+  for siding in Survey(yard).sidings {
+    // Fouls are found to about a centimeter, on the safe side.
+    longest = model.longest_clear(siding.line, F64(yard.clearance) + 0.015)
+    usable = F64(siding.limits.map(limits => limits.length()) else 0)
+
+    // A stretch has to hold a car, and may be lost if a vehicle has under a meter to spare in it.
+    is_tight = [yard.fleet.car, yard.fleet.locomotive].any(
+      vehicle => 0.0 <= longest - F64(vehicle.length) < 1.0
+    )
+    if longest >= F64(yard.fleet.car.length) and not is_tight { expect usable > longest - 0.01 }
+  }
 }

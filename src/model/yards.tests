@@ -13,6 +13,7 @@ pub type Shape =
   | switch_in_siding
   | headshunt
   | tangle
+  | two_crossings
 
 // `longest` is the length of the longer vehicle, and so the least radius.
 type Dice { rng: random.Rng, longest: F64 = 0.0 }
@@ -207,6 +208,20 @@ fn Dice.tangle(edit self) -> Text {
   lines.join("\n")
 }
 
+// The only clear track is between the crossings, and it may hold one vehicle but not the other.
+fn Dice.two_crossings(edit self) -> Text {
+  first = @between(2.0, 8.0)
+  second = first + @between(12.0, 32.0)
+  """
+    track West at {first} -30 heading 90
+      straight 60
+    track East at {second.to_fixed(1)} -30 heading 90
+      straight 60
+    siding Between at 0 0 heading 0 locomotives 0
+      straight {(second + @between(2.0, 8.0)).to_fixed(1)}
+    """
+}
+
 pub fn any_yard(shape: Shape, seed: Int) -> Yard {
   var dice = Dice { rng: random.stream(seed, Int(shape)) }
   settings = """
@@ -225,6 +240,7 @@ pub fn any_yard(shape: Shape, seed: Int) -> Yard {
     :switch_in_siding => dice.switch_in_siding()
     :headshunt => dice.headshunt()
     :tangle => dice.tangle()
+    :two_crossings => dice.two_crossings()
   }
 
   mirrored = tracks.replace("left", "?").replace("right", "left").replace("?", "right")
