@@ -110,3 +110,41 @@ test "a vehicle that's leaving by a switch stops at a buffer on the next track" 
   across = "track Across at 36.498 -50 heading 90\nstraight 100"
   expect car_zones("{headshunt}\n{end}\n{branch}\n{across}").is_empty() == is_clear
 }
+
+test "a track that crosses itself is fouled both times that it passes the crossing" {
+  radius = each(22, 50, 80)
+  [first, second] = car_zones("""
+    track Knot at 0 0 heading 0
+      straight {radius + 50}
+      curve left radius {radius} angle 270
+      straight {radius + 50}
+    """)
+    else panic("the crossing is passed twice")
+
+  // As at any square crossing, the car fouls from 13.15 m before the middle to 2.15 m after it.
+  for (zone, crossing) in [(first, 50.0), (second, 50.0 + F64(radius) * (2.0 + 1.5 * pi))] {
+    expect F64(zone.foul.first).is_near(crossing - 13.16, 0.012)
+    expect F64(zone.foul.last).is_near(crossing + 2.16, 0.012)
+  }
+}
+
+test "a track that comes back to itself by the shortest way is fouled at both ends" {
+  // The ends are 4 m apart, and traffic runs off each of them.
+  [start, end] = car_zones("track Ring at 0 0 heading 0\ncurve left radius 22 angle 350")
+    else panic("only the ends are close")
+  expect start.foul.first == 0 and end.foul.last == 123.39
+}
+
+// The search halves the line, so what it tries depends on where the crossings are.
+test "a car with just over a meter to spare between two fouls is clear, wherever they are" {
+  west = Meters(20) + Meters(0.37) * each(0..100)
+  [before, after] = car_zones("""
+    track West at {west} -50 heading 90
+      straight 100
+    track East at {west + 16.35} -50 heading 90
+      straight 100
+    {main_line}
+    """)
+    else panic("the car fits between the crossings")
+  expect before.foul.last <= west + 2.17 and after.foul.first >= west + 3.18
+}
