@@ -42,7 +42,7 @@ pub fn outline(rails: [Rail], vehicle: Vehicle, middle: F64) -> [Spot; 4] {
   ]
 }
 
-fn distance_to_side(spot: Spot, a: Spot, b: Spot) -> F64 {
+pub fn distance_to_side(spot: Spot, a: Spot, b: Spot) -> F64 {
   share = ((spot.x - a.x) * (b.x - a.x) + (spot.y - a.y) * (b.y - a.y)) / a.to(b).powi(2)
   spot.to(a + (b - a) * share.clamp(0.0, 1.0))
 }
