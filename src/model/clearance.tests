@@ -52,7 +52,7 @@ fn is_right_of(spot: Spot, a: Spot, b: Spot) -> Bool {
 }
 
 // This is 0 if they overlap.
-fn air_between(first: [Spot; 4], second: [Spot; 4]) -> F64 {
+pub fn air_between(first: [Spot; 4], second: [Spot; 4]) -> F64 {
   var least = F64.infinity(), is_apart = false
   for (sides, corners) in [(first, second), (second, first)] {
     for side in 0..4 {

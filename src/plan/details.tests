@@ -1,0 +1,88 @@
+import arrays
+import ../model/clearance { air_between }
+import ../model/rails { Spot }
+import ../samples { balloon, passing_loop, yard_of }
+import ./sheet
+import ./viewer { Mark, Panel, of_class, panels }
+
+// Returns the sheet's bands that follow the legend.
+fn details_of(tracks: Str) -> List<Panel> { copy panels(sheet.draw(Survey(yard_of(tracks))))[3..] }
+
+// Returns where a mark begins and ends, in meters along a strip whose rails are this long.
+fn extent(strip: Panel, mark: Mark, rails_length: F64) -> (F64, F64) {
+  rails = of_class(strip.marks, "no-standing")[0]
+  scale = (rails.last().x - rails.first().x) / rails_length
+  [from, to] = [mark.first(), mark.last()].map(at => ((at.x - rails.first().x) / scale).round_to(1))
+    else panic("there are two")
+  (from, to)
+}
+
+test "a strip shows the limits and the train in proportion to the rails" {
+  (consist, locomotives, cars) = each(
+    ("cars 31", (46.4, 90.4), (90.4, 431.4)),
+    ("cars 40", (-52.6, -8.6), (-8.6, 431.4)),
+    ("cars 10 at 400", (400.0, 444.0), (444.0, 554.0)),
+  )
+  strip = details_of("{passing_loop}\ntrain Ore on Loop locomotives 2 {consist}")[0]
+  for (class, expected) in [("usable", (39.3, 431.4)), ("locomotive", locomotives), ("car", cars)] {
+    [mark] = of_class(strip.marks, class) else panic("there's one {class}")
+    expect extent(strip, mark, 470.698) == expected
+    expect mark.points.all(at => margin <= at.x <= margin + strip_width)
+  }
+
+  usable = of_class(strip.marks, "usable")[0]
+  markers = of_class(strip.marks, "limit")
+  expect (markers[0].base() - usable.first()).length() < 0.02 and markers[0].direction().x > 0.99
+  expect (markers[1].base() - usable.last()).length() < 0.02 and markers[1].direction().x < -0.99
+  expect of_class(strip.marks, "ink").map(tick => tick.first().x)
+    == [usable.first().x, usable.last().x]
+}
+
+test "a strip shows a shorter clear stretch as not counted" {
+  strip = details_of("""
+    track Across at 100 -50 heading 90
+      straight 100
+    siding Long at 0 0 heading 0 locomotives 0
+      straight 300
+    """)[0]
+  expect of_class(strip.marks, "uncounted").map(mark => extent(strip, mark, 300.0)) == [(3.0, 97.8)]
+  expect of_class(strip.marks, "usable").map(mark => extent(strip, mark, 300.0)) == [(102.2, 297.0)]
+}
+
+test "a close-up has its marker on the limit, and the parked vehicle just beyond it" {
+  panel = details_of(each(passing_loop, balloon).replace("heading 0", "heading {each(0, 130)}"))[0]
+  expect panel.windows.size == 2
+  for index, window in panel.windows {
+    usable = of_class(window.marks, "usable")[0]
+    (limit, inward) = if index == 0 { (usable.first(), 1.0) } else { (usable.last(), -1.0) }
+    marker = of_class(panel.marks, "limit")[2 + index]
+    expect (limit - window.middle).length() < 0.05 and (marker.base() - limit).length() < 0.05
+    expect marker.direction().x * inward > 0.99
+
+    // The siding runs from left to right. One end of the vehicle is on the limit, and the balloon's
+    // curve takes its middle up to 0.85 m to the side.
+    [parked, passing] = of_class(window.marks, "ghost") else panic("two vehicles are outlined")
+    back = parked.points.map(corner => (corner.x - limit.x) * inward / limit_scale).min() else 9.0
+    expect -0.3 < back < 0.0
+    expect (parked.points.sum(corner => corner.y) / 4.0 - limit.y).abs() / limit_scale < 0.9
+    expect (air_between(spots(parked), spots(passing)) / limit_scale).is_near(0.49, 0.012)
+  }
+}
+
+// The sheet's y runs down, so this turns the corners back to counterclockwise.
+fn spots(outline: Mark) -> [Spot; 4] {
+  arrays.map([0, 1, 2, 3], index => Spot {
+    x: outline.points[index].x,
+    y: -outline.points[index].y,
+  })
+}
+
+test "a gap's close-up rings the two ends, and leaves them apart" {
+  panel = details_of(passing_loop.replace("adjustable", each("330", "331.066", "340")))[0]
+  [_, reached, wanted] = of_class(panel.windows[0].marks, "ink") else panic("there are three lines")
+  rings = of_class(panel.marks, "gap").map(ring => ring.first())
+  expect rings.size == 2 and (rings[0] - rings[1]).length() > 10.0
+
+  // The rails are drawn to the millimeter, which is up to 2 pixels here.
+  expect (rings[0] - reached.last()).length() < 1.5 and (rings[1] - wanted.last()).length() < 1.5
+}
