@@ -148,3 +148,8 @@ test "a car with just over a meter to spare between two fouls is clear, wherever
     else panic("the car fits between the crossings")
   expect before.foul.last <= west + 2.17 and after.foul.first >= west + 3.18
 }
+
+test "a track that's only just long enough for a car is searched too" {
+  zones = car_zones("{main_line}\ntrack Short at 50 3 heading 0\nstraight 11")
+  expect zones.map(zone => zone.foul) == [Foul { first: 0, last: 0, vehicle_length: 11 }]
+}

@@ -31,3 +31,19 @@ test "where two switches stand toe to toe, a vehicle can come from either side o
   origins = routes.filter(route => route.line == 2).map(route => route.chain.pose_at(0.0).point)
   expect origins.map(point => point.y.round_to(2)).sorted_by(y => y) == [-6.03, 0.0]
 }
+
+test "a line that joins a switch leads on by either side of the next" {
+  routes = routes_of("""
+    track Main at 0 0 heading 0
+      switch A trailing left radius 100 angle 10
+      straight 2
+      switch B facing left radius 100 angle 20
+    track North from B
+    track Lead at -9.715 3.256 heading -10
+      straight 10
+      join A
+    """)
+  ends =
+    routes.filter(route => route.line == 2).map(route => route.chain.pose_at(route.chain.length()))
+  expect ends.map(pose => pose.point.y.round_to(2)).sorted_by(y => y) == [0.0, 6.03]
+}

@@ -68,3 +68,10 @@ test "a stretch between two crossings counts if it holds a car, though it holds 
   expect siding.limits == Span { start: 12.2, end } and siding.capacity == 1
   expect siding.before_start?.line == 0 and siding.after_end?.line == 1
 }
+
+test "track that's clear for a car, but where a locomotive fouls, isn't a stretch of its own" {
+  var yard = yard_of(spur(300))
+  yard.fleet.locomotive.width = 4
+  siding = Survey(yard).sidings[0]
+  expect siding.limits is some(span) and span.start > 55 and siding.clear_stretches == [span]
+}
