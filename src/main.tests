@@ -1,6 +1,6 @@
 // These tests run the real main on a simulated machine.
 import server/scenarios { CommandResult, read_file, run_command, start_command, write_file }
-import ./samples { passing_loop, settings }
+import ./samples { faulty, passing_loop, settings }
 
 const loop_yard: Text = "yard Crossing\n{settings}\n{passing_loop}\n"
 
@@ -26,6 +26,42 @@ test "the report on a sound yard" with scenarios {
   with_tool(() => {
     expect run_command("loop.yard") == CommandResult { stdout: expected }
     expect run_command("-", input: loop_yard) == CommandResult { stdout: expected }
+  })
+}
+
+test "the report on a faulty yard leaves nothing out" with scenarios {
+  expected = """
+    Yard
+
+    Track                Rails  Adjustable straight  End
+    Empty            116.000 m                    -  open
+    Sound            116.000 m                    -  buffer stop
+    Short             40.000 m                    -  open
+    Tiny              16.000 m                    -  open
+    Main             134.995 m                    -  open
+    Over              12.000 m                    -  GAP 2 m
+    the branch of A   17.453 m                    -  open
+    Under              9.000 m                    -  GAP 1 m
+    the branch of B   17.453 m                    -  open
+
+    Siding  Stopping limits  Usable  Capacity
+    Empty        3 to 113 m   110 m  10 cars
+    Sound        3 to 113 m   110 m  8 cars + 1 locomotive
+    Short         3 to 37 m    34 m  0 cars (no room for 2 locomotives)
+    Tiny               none       -  0 cars (nowhere to stand clear)
+
+    Train  Siding  Consist                  Stands at  Verdict
+    Good   Sound   8 cars + 1 locomotive   3 to 113 m  fits, with 0 m to spare
+    Long   Short   0 cars + 2 locomotives  -7 to 37 m  DOES NOT FIT: 10 m too long
+    Lost   Tiny    1 car                    0 to 11 m  DOES NOT FIT: nowhere to stand clear
+
+    Over misses switch A: it ends 2 m too far.
+    Under misses switch B: it ends 1 m short.
+
+    """
+  with_tool(() => {
+    expect run_command("-", input: "{settings}\n{faulty}")
+      == CommandResult { exit_code: 1, stdout: expected }
   })
 }
 

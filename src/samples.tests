@@ -37,3 +37,29 @@ pub const balloon = """
     straight adjustable
     join B
   """
+
+// Two tracks miss their switches, and two sidings are too short for their trains.
+pub const faulty = """
+  siding Empty at 0 200 heading 0 locomotives 0
+    straight 116
+  siding Sound at 0 150 heading 0 locomotives 1
+    straight 116
+    buffer
+  siding Short at 0 100 heading 0 locomotives 2
+    straight 40
+  siding Tiny at 0 50 heading 0 locomotives 0
+    straight 16
+  track Main at 0 0 heading 0
+    switch A trailing left radius 100 angle 10
+    straight 100
+    switch B trailing left radius 100 angle 10
+  track Over at -9.715 3.256 heading -10
+    straight 12
+    join A
+  track Under at 107.783 3.256 heading -10
+    straight 9
+    join B
+  train Good on Sound locomotives 1 cars 8
+  train Long on Short locomotives 2 cars 0
+  train Lost on Tiny locomotives 0 cars 1
+  """

@@ -160,6 +160,13 @@ fn Siding.new(
 
 // Whether the planner has something to put right.
 pub fn Survey.has_fault(self) -> Bool {
+  spec is_joined_up = every line in @layout.lines { line.end is not :gap(_) }
+  spec all_fit = every siding in @sidings {
+    if siding.standing is some(standing) { standing.verdict is :fits(_) }
+  }
+
+  claim result == not (is_joined_up and all_fit)
+
   @layout.lines.any(line => line.end is :gap(_))
     or @sidings.any(siding => siding.standing is some(standing) and not standing.fits())
 }
