@@ -86,3 +86,47 @@ test "a gap's close-up rings the two ends, and leaves them apart" {
   // The rails are drawn to the millimeter, which is up to 2 pixels here.
   expect (rings[0] - reached.last()).length() < 1.5 and (rings[1] - wanted.last()).length() < 1.5
 }
+
+fn words_of(panel: Panel) -> List<Text> {
+  panel.marks.filter(mark => not mark.words.is_blank()).map(mark => "{mark.class}: {mark.words}")
+}
+
+test "each gap and each siding has a band, which says what was found" {
+  bands = details_of(samples.faulty).map(panel => words_of(panel))
+  expect bands.map(words => words[0]) == [
+    "heading bad: GAP 2 m",
+    "heading bad: GAP 1 m",
+    "heading: Empty: 10 cars",
+    "heading: Sound: 8 cars + 1 locomotive",
+    "heading: Short: 0 cars (no room for 2 locomotives)",
+    "heading: Tiny: 0 cars (nowhere to stand clear)",
+  ]
+  expect bands[1][1] == "note: Under misses switch B: it ends 1 m short."
+  expect bands[3][1] == "note: 110 m usable, of 116 m of rails"
+  expect bands[3][2] == "good: Train Good (8 cars + 1 locomotive) fits, with 0 m to spare"
+  expect bands[5][2] == "bad: Train Lost (1 car) DOES NOT FIT: nowhere to stand clear"
+}
+
+test "each limit names the track that sets it" {
+  words = words_of(
+    details_of("""
+      track West at 10 -50 heading 90
+        straight 100
+      track East at 90 -50 heading 90
+        straight 100
+      siding Between at 0 0 heading 0 locomotives 0
+        straight 100
+      """)[0]
+  )
+  expect words.last_items(2)
+    == ["note: Limit at 12.2 m, to clear West", "note: Limit at 87.8 m, to clear East"]
+}
+
+test "no band is drawn over another" {
+  var bottom = 0.0
+  for panel in panels(sheet.draw(Survey(yard_of(samples.faulty)))) {
+    heights = panel.marks.flat_map(mark => mark.points.map(at => at.y))
+    expect heights.all(y => y >= bottom - 0.01)
+    bottom = heights.max() else panic("no band is empty")
+  }
+}

@@ -5,7 +5,7 @@ import ../model/rails { Road, Spot, lay_roads, spot_at }
 import ../model/yards { Shape, any_yard }
 import ../survey { Siding }
 import ../trains { Train }
-import ../units { Meters }
+import ../units { Meters, figure, to_meters }
 import ./sheet
 import ./viewer { Mark, of_class, panels }
 
@@ -135,14 +135,44 @@ test "both ends of each gap are marked, and a buffer stop is just beyond its rai
   }
 }
 
+// Returns the place that the label with these words leads to.
+fn Plan.labeled(self, words: Str) -> Point {
+  tags = of_class(@marks, "centered")
+  index = tags.find_where(tag => tag.words == words) else panic("no label says {words}")
+  leader = of_class(@marks, "leader")[index]
+  [corner, opposite] = of_class(@marks, "tag")[index].points else panic("a tag is a box")
+  for at in [leader.last(), tags[index].first()] {
+    expect corner.x <= at.x <= opposite.x and opposite.y <= at.y <= corner.y
+  }
+
+  leader.first()
+}
+
 test "each siding's capacity is on a label that leads to that siding" {
   plan = any_plan()
-  anchors = of_class(plan.marks, "anchor")
-  tags = of_class(plan.marks, "centered")
   for siding in plan.survey.sidings {
     road = plan.roads[siding.line]
-    words = "{road.track.name}: {report.describe_capacity(siding)}"
-    index = tags.find_where(tag => tag.words == words) else panic("no label says {words}")
-    expect is_on(anchors[index].first(), road)
+    expect is_on(plan.labeled("{road.track.name}: {report.describe_capacity(siding)}"), road)
+  }
+}
+
+test "a switch's name leads to its toe, and a gap's size to the end that falls short" {
+  plan = any_plan()
+  for index, road in plan.roads {
+    if road.track.start is :from(name) {
+      expect is_at(plan.labeled(name), road.rails[0].start.spot)
+    }
+
+    if plan.survey.layout.lines[index].end is :gap(gap) {
+      expect is_at(plan.labeled("GAP {figure(to_meters(gap.distance()))} m"), road.end().spot)
+    }
+  }
+}
+
+test "all of the yard is inside the overview's frame" {
+  plan = any_plan()
+  [corner, opposite] = plan.marks[0].points else panic("the ground is a box")
+  for mark in plan.marks {
+    expect mark.points.all(at => corner.x <= at.x <= opposite.x and opposite.y <= at.y <= corner.y)
   }
 }

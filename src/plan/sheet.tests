@@ -65,3 +65,23 @@ test "a name can't add markup" {
   plan = plan_of("yard <script> & Sons\n{passing_loop.replace("Loop", "<script>")}")
   expect plan.contains("&lt;script&gt; &amp; Sons") and not plan.contains("<script")
 }
+
+test "a siding is painted as no standing, and then its clear parts, with the usable one on top" {
+  plan = plan_of("""
+    track Across at 100 -50 heading 90
+      straight 100
+    siding Long at 0 0 heading 0 locomotives 0
+      straight 300
+    """)
+  expect plan.contains("""
+    <path class='no-standing' d='M-150.000,0.000 L150.000,0.000'/>
+    <path class='uncounted' d='M-147.000,0.000 L-52.200,0.000'/>
+    <path class='usable' d='M-47.800,0.000 L147.000,0.000'/>
+    """)
+}
+
+test "ends that are close enough to meet still aren't drawn together" {
+  plan = plan_of(passing_loop.replace("adjustable", "331.068"))
+  pen_moves = plan.lines().filter(line => line.contains("class='no-standing' d='M-"))
+  expect pen_moves.map(path => path.count("M")) == [2]
+}
