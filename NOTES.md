@@ -21,12 +21,17 @@
 - An adjustable straight gets the length, to the millimeter and never below 0, that leaves the
   smallest gap. If it joins a switch in its own track, it has to come after that switch.
 - A branch that its track fails to reach counts as a short running track, and can be fouled.
-- The limits hold for both kinds of vehicle, even on a siding that allows for no locomotives.
+- The limits hold for both kinds of vehicle, even on a siding that allows for no locomotives. So where
+  only a locomotive would foul, a stretch counts as far as it's too short to hold one.
 - A passing vehicle is on a track while either bogie is. So it needs room behind a switch's toe, and
   runs straight off an open end. Track beyond that isn't known, and fouls nothing.
+- No passing vehicle goes beyond a buffer stop, on its own track or on the next.
+- A track that comes back beside itself fouls itself. Traffic that's nearer by rail than half a
+  circle of its tightest curve is only ahead or behind.
 - Tracks that cross are on one level, and foul each other.
 - Clearance is judged to the nearest millimeter. Sway and cant have to be included in it.
-- Fouls are found to about a centimeter, on the safe side. Limits are then rounded inward to 0.1 m.
+- Fouls are found to about a centimeter of air, on the safe side. Where two tracks only graze, that
+  can be a few tenths of a meter of track. Limits are then rounded inward to 0.1 m.
 - A clear stretch has to hold a car. One between two fouls that holds a single vehicle with under a
   meter to spare may count as fouled.
 - A train's length is the sum of its vehicles' lengths, measured along the center line.
