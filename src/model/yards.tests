@@ -172,6 +172,7 @@ fn Dice.switch_in_siding(edit self) -> Text {
 // The main line ends soon after its switch, and a siding passes close behind that end.
 fn Dice.headshunt(edit self) -> Text {
   beyond_toe = @between(0.5, 20.0)
+  behind = 17.5 + beyond_toe + @between(1.0, 5.0)
   """
     track Main at 0 0 heading 0
       switch S trailing left radius 100 angle 10
@@ -179,7 +180,7 @@ fn Dice.headshunt(edit self) -> Text {
       {@either("buffer", @end())}
     track Spur from S
       straight 30
-    siding Behind at {(17.5 + beyond_toe + @between(1.0, 5.0)).to_fixed(1)} -60 heading 90 locomotives 0
+    siding Behind at {behind.to_fixed(1)} -60 heading 90 locomotives 0
       straight 100
     """
 }

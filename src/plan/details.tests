@@ -1,4 +1,3 @@
-import arrays
 import ../model/clearance { air_between }
 import ../model/rails { Spot }
 import ../samples { balloon, passing_loop, yard_of }
@@ -71,10 +70,9 @@ test "a close-up has its marker on the limit, and the parked vehicle just beyond
 
 // The sheet's y runs down, so this turns the corners back to counterclockwise.
 fn spots(outline: Mark) -> [Spot; 4] {
-  arrays.map([0, 1, 2, 3], index => Spot {
-    x: outline.points[index].x,
-    y: -outline.points[index].y,
-  })
+  [a, b, c, d] = outline.points.map(corner => Spot { x: corner.x, y: -corner.y })
+    else panic("an outline has four corners")
+  [a, b, c, d]
 }
 
 test "a gap's close-up rings the two ends, and leaves them apart" {
