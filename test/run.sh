@@ -42,6 +42,11 @@ sed 's/adjustable/330/' loop.yard > gap.yard
 expect_exit 1 "$PROGRAM" - < gap.yard
 expect_text out 'GAP 1.072 m'
 
+cp loop.yard kept.yard
+expect_exit 2 "$PROGRAM" - --svg kept.yard < kept.yard
+expect_text err 'would overwrite the yard file'
+cmp loop.yard kept.yard
+
 expect_exit 2 "$PROGRAM" missing
 expect_text err 'no such file or folder'
 
