@@ -42,10 +42,24 @@ sed 's/adjustable/330/' loop.yard > gap.yard
 expect_exit 1 "$PROGRAM" - < gap.yard
 expect_text out 'GAP 1.072 m'
 
+# The plan never replaces the yard file, however either of them is named. Any other file, it does.
 cp loop.yard kept.yard
-expect_exit 2 "$PROGRAM" - --svg kept.yard < kept.yard
-expect_text err 'would overwrite the yard file'
-cmp loop.yard kept.yard
+ln -s kept.yard soft
+ln kept.yard hard
+for yard in kept.yard soft hard /dev/stdin -; do
+  for plan in kept.yard "$PWD/kept.yard" soft hard; do
+    expect_exit 2 "$PROGRAM" $yard --svg "$plan" < kept.yard
+    expect_text err 'would overwrite the yard file'
+    cmp loop.yard kept.yard
+  done
+
+  cp loop.yard other
+  expect_exit 0 "$PROGRAM" $yard --svg other < kept.yard
+  cmp plan.svg other
+done
+
+cat loop.yard | expect_exit 0 "$PROGRAM" - --svg piped.svg
+cmp plan.svg piped.svg
 
 expect_exit 2 "$PROGRAM" missing
 expect_text err 'no such file or folder'
