@@ -41,8 +41,7 @@ fn read_yard(file: cli.FileOrDash) -> Yard {
 fn write_results(surveyed: Survey, options: Options) {
   if options.svg is some(svg) {
     if svg.path() is some(output)
-        and options.yard.path() is some(input)
-        and io.is_same_file(input, output) {
+        and io.is_same_file(options.yard.path() else "/dev/stdin", output) {
       fail Failure { exit_code: exit_bad_input, message: "--svg would overwrite the yard file" }
     }
 
