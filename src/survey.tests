@@ -75,3 +75,15 @@ test "track that's clear for a car, but where a locomotive fouls, isn't a stretc
   siding = Survey(yard).sidings[0]
   expect siding.limits is some(span) and span.start > 55 and siding.clear_stretches == [span]
 }
+
+test "a stretch that only just holds a locomotive keeps all of its length" {
+  siding = only_siding("""
+    track West at 10 -50 heading 90
+      straight 100
+    track East at 36.7 -50 heading 90
+      straight 100
+    siding Between at 0 0 heading 0 locomotives 0
+      straight 40.3
+    """)
+  expect siding.limits == Span { start: 12.2, end: 34.5 } and siding.capacity == 2
+}
