@@ -136,17 +136,18 @@ test "a track that comes back to itself by the shortest way is fouled at both en
 }
 
 // The search halves the line, so what it tries depends on where the crossings are.
-test "a car with just over a meter to spare between two fouls is clear, wherever they are" {
+test "a car with any room to spare between two fouls is clear, wherever they are" {
   west = Meters(20) + Meters(0.37) * each(0..100)
+  spare: Meters = each(0.05, 0.3, 0.7, 1.05)
   [before, after] = car_zones("""
     track West at {west} -50 heading 90
       straight 100
-    track East at {west + 16.35} -50 heading 90
+    track East at {west + 15.3 + spare} -50 heading 90
       straight 100
     {main_line}
     """)
     else panic("the car fits between the crossings")
-  expect before.foul.last <= west + 2.17 and after.foul.first >= west + 3.18
+  expect before.foul.last <= west + 2.17 and after.foul.first >= west + 2.13 + spare
 }
 
 test "a track that's only just long enough for a car is searched too" {

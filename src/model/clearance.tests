@@ -241,19 +241,24 @@ test "vehicles are clear all the way between the limits, and foul just beyond th
   for siding in sidings { model.check(siding) }
 }
 
+fn Model.check_is_longest(self, siding: Siding) {
+  // Fouls are found to about a centimeter, on the safe side.
+  longest = @longest_clear(siding.line, F64(@yard.clearance) + 0.015)
+  usable = F64(siding.limits.map(limits => limits.length()) else 0)
+  if longest >= F64(@yard.fleet.car.length) { expect usable > longest - 0.01 }
+}
+
 test "no longer clear stretch is passed over" {
   set_time_limit(120s)
   yard = any_yard(each(Shape.all), each(0..10))
   model = Model(yard)
-  for siding in Survey(yard).sidings {
-    // Fouls are found to about a centimeter, on the safe side.
-    longest = model.longest_clear(siding.line, F64(yard.clearance) + 0.015)
-    usable = F64(siding.limits.map(limits => limits.length()) else 0)
+  for siding in Survey(yard).sidings { model.check_is_longest(siding) }
+}
 
-    // A stretch has to hold a car, and may be lost if a vehicle has under a meter to spare in it.
-    is_tight = [yard.fleet.car, yard.fleet.locomotive].any(
-      vehicle => 0.0 <= longest - F64(vehicle.length) < 1.0
-    )
-    if longest >= F64(yard.fleet.car.length) and not is_tight { expect usable > longest - 0.01 }
-  }
+test "a stretch of about one vehicle's length is safe, and is found in full" {
+  set_time_limit(120s)
+  yard = any_yard(:two_crossings, each(0..150))
+  (model, siding) = (Model(yard), Survey(yard).sidings[0])
+  model.check(siding)
+  model.check_is_longest(siding)
 }
