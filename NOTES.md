@@ -32,8 +32,7 @@
 - Clearance is judged to the nearest millimeter. Sway and cant have to be included in it.
 - Fouls are found to about a centimeter of air, on the safe side. Where two tracks only graze, that
   can be a few tenths of a meter of track. Limits are then rounded inward to 0.1 m.
-- A clear stretch has to hold a car. One between two fouls that holds a single vehicle with under a
-  meter to spare may count as fouled.
+- A clear stretch has to hold a car.
 - A train's length is the sum of its vehicles' lengths, measured along the center line.
 - A siding takes one train. Its locomotives are toward the siding's start, and without `at` it's
   drawn up to the far limit.

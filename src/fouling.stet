@@ -18,8 +18,8 @@ const resolution: Meters = 0.01
 // Clearance is judged to the nearest millimeter, so tracks at exactly the least spacing are clear.
 const rounding_allowance = 0.0005
 
-// Between two fouling positions that are this close, all count as fouling. That saves searching the
-// inside of a foul a centimeter at a time.
+// Between two positions that are this close, and foul the very same passing vehicle, all count as
+// fouling. That saves searching the inside of a foul a centimeter at a time.
 const bridged_distance: Meters = 1
 
 // Passages are kept for later steps of the search in parts of up to this many meters.
@@ -130,7 +130,9 @@ fn Search.scan(self, positions: Span, passages: [Passage], edit zones: List<Zone
 
   if positions.length() <= bridged_distance
       and @conflict_at(positions.start, nearby) is some(at_first)
-      and @conflict_at(positions.end, nearby) is some(at_last) {
+      and @conflict_at(positions.end, nearby) is some(at_last)
+      and (at_first.parked.is_closer_than(@clearance, at_last.passing)
+        or at_last.parked.is_closer_than(@clearance, at_first.passing)) {
     return @add_zone(edit zones, positions, at_first, at_last)
   }
 
