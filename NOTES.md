@@ -6,6 +6,10 @@
   stretches, and its stopping limits and capacity are those of the longest.
 - **Does a loop that fails to close have a capacity?** The spec asks for the capacity of every
   siding, so it gets one, for the rails as they lie. Its gap is shown beside it.
+- **Is a centimeter fine enough?** On curves of about 100 m radius or less, a few millimeters of air
+  to spare can count as a foul. That costs a few tenths of a meter where tracks graze, and a whole
+  siding that curves beside another at just the least spacing. Searching to a millimeter gives that
+  track back, but takes a minute or more for such a siding.
 
 ## Rules that must always hold
 1. A car or a locomotive that stands between the stopping limits leaves the clearance to anything
@@ -30,8 +34,8 @@
   circle of its tightest curve is only ahead or behind.
 - Tracks that cross are on one level, and foul each other.
 - Clearance is judged to the nearest millimeter. Sway and cant have to be included in it.
-- Fouls are found to about a centimeter of air, on the safe side. Where two tracks only graze, that
-  can be a few tenths of a meter of track. Limits are then rounded inward to 0.1 m.
+- Fouls are found to within a centimeter of air, on the safe side. Limits are then rounded inward to
+  0.1 m.
 - A clear stretch has to hold a car.
 - A train's length is the sum of its vehicles' lengths, measured along the center line.
 - A siding takes one train. Its locomotives are toward the siding's start, and without `at` it's

@@ -29,6 +29,23 @@ test "a spacing that's clear on a straight fouls on a curve" {
   expect zones.is_empty() == is_clear
 }
 
+test "on curves of a real railway's radii, clearance is judged to within two millimeters" {
+  radius = each(200.0, 400.0, 1000.0, 3000.0)
+  spare = each(-0.001, 0.002)
+
+  // A passing corner swings out from the inner track, and a car's middle cuts in to meet it.
+  locomotive_corner = ((radius * radius - 7.0 * 7.0).sqrt() + 1.55).hypot(11.0)
+  car_corner = ((radius * radius - 3.5 * 3.5).sqrt() + 1.65).hypot(5.5)
+  outer = (max(locomotive_corner, car_corner) + 0.5 + spare + 1.65).hypot(3.5).to_fixed(3)
+  zones = car_zones("""
+    track Inner at 0 -{radius} heading 0
+      curve left radius {radius} angle 180
+    track Outer at 0 -{outer} heading 0
+      curve left radius {outer} angle {(30.0 / radius).to_degrees()}
+    """)
+  expect zones.is_empty() == (spare > 0.0)
+}
+
 test "a track that crosses the siding is fouled, though they share no switch" {
   [zone] = car_zones("track Across at 100 -50 heading 90\nstraight 100\n{main_line}")
     else panic("there's one crossing")
