@@ -128,3 +128,29 @@ test "no band is drawn over another" {
     bottom = heights.max() else panic("no band is empty")
   }
 }
+
+test "a limit at the end of the rails isn't blamed on a track that's behind the stretch" {
+  panel = details_of("""
+    track Main at 0 0 heading 0
+      switch S facing right radius 100 angle 5
+      straight 400
+    siding Spur from S locomotives 0
+      straight 64.1
+      buffer
+    """)[0]
+  expect words_of(panel).last() == "note: Limit at 69.8 m, for the end of the rails"
+}
+
+test "a limit that keeps a locomotive out names the track that it would foul there" {
+  // The curves are far enough apart for a parked car, but not for a parked locomotive.
+  panel = details_of("""
+    track Across at 1 -150 heading 90
+      straight 60
+    track Inner at 0 -100 heading 0
+      curve left radius 100 angle 60
+    siding Outer at 0 -104.15 heading 0 locomotives 0
+      curve left radius 104.15 angle 40
+    """)[0]
+  expect words_of(panel).last_items(2)
+    == ["note: Limit at 3.3 m, to clear Across", "note: Limit at 25.2 m, to clear Inner"]
+}
