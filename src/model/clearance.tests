@@ -1,6 +1,7 @@
 // Checks the stopping limits against the slow model. It drives vehicles over every road, stands
 // others on the sidings, and measures between their outlines.
 import ../fleet { Vehicle }
+import ../samples { yard_of }
 import ../survey { Siding, Survey }
 import ../units { Meters, Span, to_meters }
 import ../yard { Yard }
@@ -259,6 +260,57 @@ test "a stretch of about one vehicle's length is safe, and is found in full" {
   set_time_limit(120s)
   yard = any_yard(:two_crossings, each(0..150))
   (model, siding) = (Model(yard), Survey(yard).sidings[0])
+  model.check(siding)
+  model.check_is_longest(siding)
+}
+
+// A limit is at the end of the rails, or else its conflict has a vehicle that's just past it, which
+// fouls the track that's named.
+fn Model.check_reasons(self, siding: Siding) {
+  limits = siding.limits else return
+  room = @room(siding.line)
+  needed = F64(@yard.clearance) + 0.015
+  for (limit, inward, reason, furthest) in [
+    (limits.start, 1.0, siding.before_start, room.start),
+    (limits.end, -1.0, siding.after_end, room.end),
+  ] {
+    expect reason is not none or limit == furthest
+    conflict = reason else continue
+    center = Spot { x: conflict.parked.center.x, y: conflict.parked.center.y }
+    named = Model { ..self, runs: @runs.filter(run => run.road == conflict.line) }
+    expect conflict.parked.is_closer_than(needed, conflict.passing)
+    expect [@yard.fleet.car, @yard.fleet.locomotive].any(vehicle => any centimeters in 0..=10 {
+      middle = F64(limit) + inward * (F64(vehicle.length) / 2.0 - F64(centimeters) / 100.0)
+      corners = outline(@roads[siding.line].rails, vehicle, middle)
+      near_end = middle - F64(vehicle.length) / 2.0
+      center.to((corners[0] + corners[2]) / 2.0) < 0.02
+        and named.least_air(siding.line, vehicle, near_end, needed) < needed
+    })
+  }
+}
+
+test "each limit is given its true reason" {
+  set_time_limit(120s)
+  yard = any_yard(each(Shape.all), each(0..24))
+  model = Model(yard)
+  for siding in Survey(yard).sidings { model.check_reasons(siding) }
+}
+
+test "each limit is given its true reason, wherever the rails end" {
+  yard = yard_of("""
+    track Across at 10 -50 heading 90
+      straight 100
+    siding Short at 0 0 heading 0 locomotives 0
+      straight {Meters(26) + Meters(0.1) * each(0..130)}
+    """)
+  Model(yard).check_reasons(Survey(yard).sidings[0])
+}
+
+test "a siding that may only be clear for one kind of vehicle has true limits and reasons" {
+  set_time_limit(120s)
+  yard = any_yard(:alongside, each(24..120))
+  (model, siding) = (Model(yard), Survey(yard).sidings[0])
+  model.check_reasons(siding)
   model.check(siding)
   model.check_is_longest(siding)
 }

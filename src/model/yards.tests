@@ -14,6 +14,7 @@ pub type Shape =
   | headshunt
   | tangle
   | two_crossings
+  | alongside
 
 // `longest` is the length of the longer vehicle, and so the least radius.
 type Dice { rng: random.Rng, longest: F64 = 0.0 }
@@ -223,6 +224,20 @@ fn Dice.two_crossings(edit self) -> Text {
     """
 }
 
+// The siding curves around another track, which may leave room for one vehicle but not the other.
+fn Dice.alongside(edit self) -> Text {
+  inner = @between(@longest, 60.0)
+  outer = (inner + @between(4.0, 6.0)).to_fixed(1)
+  """
+    track Across at {@between(0.0, 9.0)} -{outer} heading -90
+      straight 30
+    track Inner at 0 -{inner} heading 0
+      curve left radius {inner} angle 90
+    siding Outer at 0 -{outer} heading 0 locomotives 0
+      curve left radius {outer} angle 90
+    """
+}
+
 pub fn any_yard(shape: Shape, seed: Int) -> Yard {
   var dice = Dice { rng: random.stream(seed, Int(shape)) }
   settings = """
@@ -242,6 +257,7 @@ pub fn any_yard(shape: Shape, seed: Int) -> Yard {
     :headshunt => dice.headshunt()
     :tangle => dice.tangle()
     :two_crossings => dice.two_crossings()
+    :alongside => dice.alongside()
   }
 
   mirrored = tracks.replace("left", "?").replace("right", "left").replace("?", "right")
