@@ -28,8 +28,23 @@ const kept_length = 8.0
 // The passing vehicle, on the line with that index, that a parked one comes too close to.
 pub data Conflict { line: Size, parked: Rectangle, passing: Rectangle }
 
-// A foul, and what happens at each end of it.
-pub data Zone { foul: Foul, at_first: Conflict, at_last: Conflict }
+// A foul, and the cause of each part of it, in order.
+pub type Zone { pub readonly foul: Foul, vehicle: Vehicle, causes: List<Cause> }
+
+// The passing vehicle that's fouled in the part that ends at `last`.
+data Cause { last: Meters, line: Size, passing: Rectangle }
+
+// `chain` is the line that the zone was found on.
+pub fn Zone.conflict_at(self, chain: Chain, position: Meters) -> Conflict {
+  require @foul.includes(position)
+
+  cause = @causes[@causes.partition_point(cause => cause.last < position)]
+
+  // A foul's place is only known to the search's resolution, so the outline covers that much.
+  middle = F64(position) + F64(@vehicle.length) / 2.0
+  parked = swept_bounds(chain, @vehicle, middle - F64(resolution), middle + F64(resolution))
+  Conflict { line: cause.line, parked, passing: cause.passing }
+}
 
 // A vehicle that runs along part of a route. Positions are from the start of the route's line.
 data Passage { route: Size, vehicle: Vehicle, from: F64, to: F64, bounds: Rectangle }
@@ -123,17 +138,11 @@ fn Search.scan(self, positions: Span, passages: [Passage], edit zones: List<Zone
     @keep_nearby(parked, passage, max(detail, kept_length), edit nearby)
   }
 
-  conflict = @find_conflict(parked, nearby, detail) else return
-  if positions.length() <= resolution {
-    return @add_zone(edit zones, positions, conflict, conflict)
-  }
-
+  suspect = @find_conflict(parked, nearby, detail) else return
+  if positions.length() <= resolution { return @add_zone(edit zones, positions, suspect) }
   if positions.length() <= bridged_distance
-      and @conflict_at(positions.start, nearby) is some(at_first)
-      and @conflict_at(positions.end, nearby) is some(at_last)
-      and (at_first.parked.is_closer_than(@clearance, at_last.passing)
-        or at_last.parked.is_closer_than(@clearance, at_first.passing)) {
-    return @add_zone(edit zones, positions, at_first, at_last)
+      and @fouled_from_both_ends(positions, nearby) is some(fouled) {
+    return @add_zone(edit zones, positions, fouled)
   }
 
   middle = positions.start + positions.length().div(2, :down)
@@ -169,38 +178,37 @@ fn Search.keep_nearby(
   for half in @traffic.halves(passage) { @keep_nearby(parked, half, detail, edit nearby) }
 }
 
-// Returns a conflict that can't be ruled out by cutting the passages into parts of `detail` meters.
-fn Search.find_conflict(self, parked: Parked, passages: [Passage], detail: F64) -> Conflict? {
+// Returns a part that can't be ruled out by cutting the passages into parts of `detail` meters.
+fn Search.find_conflict(self, parked: Parked, passages: [Passage], detail: F64) -> Passage? {
   for passage in passages {
     if not @may_conflict(parked, passage) { continue }
-    if passage.to - passage.from <= max(detail, F64(resolution)) {
-      line = @traffic.routes[passage.route].line
-      return Conflict { line, parked: parked.bounds, passing: passage.bounds }
-    }
-
+    if passage.to - passage.from <= max(detail, F64(resolution)) { return passage }
     if @find_conflict(parked, @traffic.halves(passage), detail) is some(found) { return found }
   }
 
   none
 }
 
-fn Search.conflict_at(self, position: Meters, passages: [Passage]) -> Conflict? {
-  @find_conflict(@park(Span { start: position, end: position }), passages, 0.0)
+fn Search.fouled_from_both_ends(self, positions: Span, passages: [Passage]) -> Passage? {
+  first = @park(Span { start: positions.start, end: positions.start })
+  last = @park(Span { start: positions.end, end: positions.end })
+  for (one, other) in [(last, first), (first, last)] {
+    fouled = try @find_conflict(one, passages, 0.0)
+    if @may_conflict(other, fouled) { return fouled }
+  }
+
+  none
 }
 
-fn Search.add_zone(
-  self,
-  edit zones: List<Zone>,
-  positions: Span,
-  at_first: Conflict,
-  at_last: Conflict,
-) {
+fn Search.add_zone(self, edit zones: List<Zone>, positions: Span, fouled: Passage) {
+  line = @traffic.routes[fouled.route].line
+  cause = Cause { last: positions.end, line, passing: fouled.bounds }
   if edit zones.last() is some(zone) and zone.foul.last == positions.start {
     zone.foul.last = positions.end
-    zone.at_last = at_last
+    zone.causes.push(cause)
     return
   }
 
   foul = Foul { first: positions.start, last: positions.end, vehicle_length: @vehicle.length }
-  zones.push(Zone { foul, at_first, at_last })
+  zones.push(Zone { foul, vehicle: @vehicle, causes: [cause] })
 }

@@ -63,7 +63,7 @@ test "traffic stops at a buffer, but runs off an open end" {
 test "a loop fouls the main line at both ends" {
   [west, east] = car_zones(passing_loop) else panic("there are two switches")
   expect west.foul.first == 0 and east.foul.last == 459.698
-  expect west.at_last.line == 0 and east.at_first.line == 0
+  expect (west.causes + east.causes).all(cause => cause.line == 0)
 }
 
 test "a balloon loop fouls itself, but a horseshoe doesn't" {

@@ -1,6 +1,7 @@
 // Works out all that the report and the plan show.
 import ./fleet { Count, Fleet, coupled_length }
 import ./fouling { Conflict, Traffic, Zone }
+import ./geometry { Chain }
 import ./layout { Layout, Line }
 import ./limits
 import ./trains { Standing, Train }
@@ -111,7 +112,8 @@ fn survey_siding(
   zones = traffic.fouling_zones(laid, line, vehicles.car, yard.clearance)
     + traffic.fouling_zones(laid, line, vehicles.locomotive, yard.clearance)
   room = standing_room(laid.lines[line], yard.end_margin)
-  Siding(line, room, zones, vehicles, locomotives, yard.trains.get(laid.lines[line].name))
+  train = yard.trains.get(laid.lines[line].name)
+  Siding(line, laid.lines[line].chain, room, zones, vehicles, locomotives, train)
 }
 
 // A train stops short of any end where the rails don't go on.
@@ -124,6 +126,7 @@ fn standing_room(line: Line, end_margin: Meters) -> Span {
 
 fn Siding.new(
   line: Size,
+  chain: Chain,
   room: Span,
   zones: [Zone],
   vehicles: Fleet,
@@ -151,11 +154,24 @@ fn Siding.new(
       none
     },
     standing: train.map(listed => trains.stand(listed, vehicles, found)),
-    before_start: zones.first_where(zone => found?.start == zone.foul.limit_after())?.at_last,
-    after_end: zones.first_where(
-      zone => found is some(span) and span.end == zone.foul.limit_before(span.start)
-    )?.at_first,
+    before_start: conflict_before(found, zones, chain),
+    after_end: conflict_after(found, zones, chain),
   }
+}
+
+fn conflict_before(found: Span?, zones: [Zone], chain: Chain) -> Conflict? {
+  span = try found
+  zone = try zones.first_where(zone => span.start == zone.foul.limit_after())
+  zone.conflict_at(chain, zone.foul.last)
+}
+
+// A stretch that's too short for a vehicle may begin inside that vehicle's foul.
+fn conflict_after(found: Span?, zones: [Zone], chain: Chain) -> Conflict? {
+  span = try found
+  zone = try zones.first_where(
+    zone => zone.foul.last >= span.start and span.end == zone.foul.limit_before(span.start)
+  )
+  zone.conflict_at(chain, max(zone.foul.first, span.start))
 }
 
 // Whether the planner has something to put right.
