@@ -87,3 +87,17 @@ test "a stretch that only just holds a locomotive keeps all of its length" {
     """)
   expect siding.limits == Span { start: 12.2, end: 34.5 } and siding.capacity == 2
 }
+
+test "the end margin is kept from a buffer that's just behind the siding's switch" {
+  var yard = yard_of("""
+    track Main at 0 0 heading 0
+      straight 200
+      switch S trailing right radius 200 angle 10
+      straight 10
+      buffer
+    siding Spur from S locomotives 0
+      straight 300
+    """)
+  yard.end_margin = 60
+  expect Survey(yard).sidings[0].limits?.start == 50
+}
