@@ -66,8 +66,8 @@ pub fn air_between(first: [Spot; 4], second: [Spot; 4]) -> F64 {
   if is_apart { least } else { 0.0 }
 }
 
-// A way onward from the end of a road, and how far along it the buffer stop is, if there's one.
-data Way { rails: List<Rail> = [], to_buffer: F64 = F64.infinity() }
+// A way onward from the end of a road, and how far along it any end and any buffer stop are.
+data Way { rails: List<Rail> = [], to_end: F64 = F64.infinity(), to_buffer: F64 = F64.infinity() }
 
 // Follows each rail that begins where the last one ends, for longer than any vehicle.
 fn ways_from(roads: [Road], place: Place, wanted: F64 = 30.0) -> List<Way> {
@@ -78,7 +78,11 @@ fn ways_from(roads: [Road], place: Place, wanted: F64 = 30.0) -> List<Way> {
       for rail in [laid, laid.reversed()] {
         if not rail.start.meets(place) { continue }
         for rest in ways_from(roads, rail.end, wanted - rail.length) {
-          ways.push(Way { rails: [rail] + rest.rails, to_buffer: rail.length + rest.to_buffer })
+          ways.push(Way {
+            rails: [rail] + rest.rails,
+            to_end: rail.length + rest.to_end,
+            to_buffer: rail.length + rest.to_buffer,
+          })
         }
       }
     }
@@ -89,6 +93,7 @@ fn ways_from(roads: [Road], place: Place, wanted: F64 = 30.0) -> List<Way> {
   [
     Way {
       rails: [plot(place, wanted, 0.0)],
+      to_end: 0.0,
       to_buffer: if is_stopped { 0.0 } else { F64.infinity() },
     },
   ]
@@ -181,13 +186,21 @@ fn Model.is_clear(self, road: Size, span: Span, needed: F64) -> Bool {
   )
 }
 
-// The part of a road that's far enough from the ends of its rails, cut to whole tenths of a meter.
+// Returns how far back from this place a train has to stop, whichever way it might roll on.
+fn Model.setback(self, place: Place) -> Meters {
+  margin = F64(@yard.end_margin)
+  var most = 0.0
+  for way in ways_from(@roads, place, margin) { most = max(most, margin - way.to_end) }
+  to_meters(most)
+}
+
+// The part of a road that's far enough from every end of the rails, cut to whole tenths of a meter.
 fn Model.room(self, index: Size) -> Span {
   road = @roads[index]
-  length = to_meters(road.length())
-  end = if road.is_joined { length } else { length - @yard.end_margin }
+  start = @setback(road.rails[0].start.reversed())
+  end = to_meters(road.length()) - @setback(road.end())
   Span {
-    start: if road.track.start is :from(_) { 0 } else { @yard.end_margin },
+    start: Meters.units(start.units.ceil_div(100) * 100),
     end: Meters.units(end.units.floor_div(100) * 100),
   }
 }
@@ -313,4 +326,16 @@ test "a siding that may only be clear for one kind of vehicle has true limits an
   model.check_reasons(siding)
   model.check(siding)
   model.check_is_longest(siding)
+}
+
+test "a long end margin is kept from every end that a train could roll to, and takes no more" {
+  set_time_limit(120s)
+  var yard = any_yard(each(Shape.all), each(0..6))
+  yard.end_margin = each(30, 60)
+  model = Model(yard)
+  for siding in Survey(yard).sidings {
+    model.check(siding)
+    model.check_is_longest(siding)
+    model.check_reasons(siding)
+  }
 }
