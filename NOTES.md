@@ -29,6 +29,7 @@
   only a locomotive would foul, a stretch counts as far as it's too short to hold one.
 - A passing vehicle is on a track while either bogie is. So it needs room behind a switch's toe, and
   runs straight off an open end. Track beyond that isn't known, and fouls nothing.
+- The end margin is kept from an end that's beyond a siding's switch too, by the shortest way there.
 - No passing vehicle goes beyond a buffer stop, on its own track or on the next.
 - A track that comes back beside itself fouls itself. Traffic that's nearer by rail than half a
   circle of its tightest curve is only ahead or behind.

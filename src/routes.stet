@@ -8,9 +8,9 @@ import ./layout { Joint, Layout }
 pub data Route { line: Size, chain: Chain, offset: F64, buffer_behind: F64, buffer_ahead: F64 }
 
 // A segment as it's traveled, and the joint that it leads to.
-data Link { segment: Segment, to: Joint }
+data Link { id: Size, segment: Segment, to: Joint }
 
-type Network { links: Map<Joint, List<Link>> = Map(), buffers: Set<Joint> = Set() }
+pub type Network { links: Map<Joint, List<Link>> = Map(), buffers: Set<Joint> = Set() }
 
 // Each route reaches at least `overrun` meters beyond its line.
 pub fn all_routes(layout: Layout, overrun: F64) -> List<Route> {
@@ -18,12 +18,7 @@ pub fn all_routes(layout: Layout, overrun: F64) -> List<Route> {
   var routes = List<Route>()
   for index, line in layout.lines {
     segments = line.chain.segments
-    first = Walk { joint: shared_joint(layout, index, 0), pose: segments[0].start.reversed() }
-    last = Walk {
-      joint: shared_joint(layout, index, segments.size),
-      pose: segments[segments.size - 1].end(),
-    }
-
+    (first, last) = exits(layout, index)
     for before in network.walks(first, overrun) {
       approach = before.segments.reversed().map(segment => segment.reversed())
       for after in network.walks(last, overrun) {
@@ -42,6 +37,16 @@ pub fn all_routes(layout: Layout, overrun: F64) -> List<Route> {
   routes
 }
 
+// Returns walks that are about to leave the line, by its start and by its end.
+fn exits(layout: Layout, line: Size) -> (Walk, Walk) {
+  segments = layout.lines[line].chain.segments
+  last = segments[segments.size - 1]
+  (
+    Walk { joint: shared_joint(layout, line, 0), pose: segments[0].start.reversed() },
+    Walk { joint: shared_joint(layout, line, segments.size), pose: last.end() },
+  )
+}
+
 // A toe is a joint of two lines. It goes by its name in the line that has the switch.
 fn shared_joint(layout: Layout, line_index: Size, index: Size) -> Joint {
   line = layout.lines[line_index]
@@ -50,14 +55,16 @@ fn shared_joint(layout: Layout, line_index: Size, index: Size) -> Joint {
   Joint { line: line_index, index }
 }
 
-fn Network.new(layout: Layout) -> Network {
-  var network = Network {}
+pub fn Network.new(layout: Layout) -> Network {
+  var network = Network {}, id: Size = 0
   for line_index, line in layout.lines {
     for index, segment in line.chain.segments {
       start = shared_joint(layout, line_index, index)
       end = shared_joint(layout, line_index, index + 1)
-      network.links.get_or_insert(start, []).push(Link { segment, to: end })
-      network.links.get_or_insert(end, []).push(Link { segment: segment.reversed(), to: start })
+      network.links.get_or_insert(start, []).push(Link { id, segment, to: end })
+      back = Link { id: id + 1, segment: segment.reversed(), to: start }
+      network.links.get_or_insert(end, []).push(back)
+      id += 2
     }
 
     if line.end is :buffer {
@@ -77,13 +84,18 @@ data Walk {
   to_buffer: F64 = F64.infinity(),
 }
 
-fn Walk.then(self, link: Link) -> Walk {
+fn Walk.then(self, segment: Segment, joint: Joint) -> Walk {
   Walk {
-    joint: link.to,
-    pose: link.segment.end(),
-    segments: @segments + [link.segment],
-    length: @length + link.segment.length,
+    joint,
+    pose: segment.end(),
+    segments: @segments + [segment],
+    length: @length + segment.length,
   }
+}
+
+fn Network.onward(self, walk: Walk) -> List<Link> {
+  forward = walk.pose.forward()
+  @links[walk.joint].filter(link => link.segment.start.forward().dot(forward) > 0.0)
 }
 
 // Returns each way to go on for `length` meters or more. Where the rails end, a walk goes straight.
@@ -95,17 +107,40 @@ fn Network.walks(self, start: Walk, length: F64) -> List<Walk> {
       continue
     }
 
-    forward = walk.pose.forward()
-    onward = @links[walk.joint].filter(link => link.segment.start.forward().dot(forward) > 0.0)
+    onward = @onward(walk)
     if onward.is_empty() {
-      var off_rails =
-        walk.then(Link { segment: Segment { start: walk.pose, length }, to: walk.joint })
+      var off_rails = walk.then(Segment { start: walk.pose, length }, walk.joint)
       if @buffers.has(walk.joint) { off_rails.to_buffer = walk.length }
       finished.push(off_rails)
     }
 
-    for link in onward { pending.push(walk.then(link)) }
+    for link in onward { pending.push(walk.then(link.segment, link.to)) }
   }
 
   finished
+}
+
+// Returns how far the rails go on before a line and after it, up to `most`, if the switches are set
+// for the nearest end.
+pub fn Network.rails_beyond(self, layout: Layout, line: Size, most: F64) -> (F64, F64) {
+  (first, last) = exits(layout, line)
+  (@to_nearest_end(first, most), @to_nearest_end(last, most))
+}
+
+// The shortest walk always goes next, so no link has to be followed twice.
+fn Network.to_nearest_end(self, start: Walk, most: F64) -> F64 {
+  var pending: List<Walk> = [start], followed = Set<Size>()
+  while pending.find_min_by(walk => walk.length) is some(shortest) {
+    walk = pending.swap_remove(shortest)
+    if walk.length >= most { break }
+    onward = @onward(walk)
+    if onward.is_empty() { return walk.length }
+    for link in onward.filter(link => not followed.has(link.id)) {
+      followed.add(link.id)
+      length = walk.length + link.segment.length
+      pending.push(Walk { joint: link.to, pose: link.segment.end(), length })
+    }
+  }
+
+  most
 }

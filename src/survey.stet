@@ -2,10 +2,11 @@
 import ./fleet { Count, Fleet, coupled_length }
 import ./fouling { Conflict, Traffic, Zone }
 import ./geometry { Chain }
-import ./layout { Layout, Line }
+import ./layout { Layout, Line, Terminus }
 import ./limits
+import ./routes { Network }
 import ./trains { Standing, Train }
-import ./units { Meters, Span }
+import ./units { Meters, Span, to_meters }
 import ./yard { Yard }
 
 pub data Survey { yard: Yard, layout: Layout, sidings: List<Siding> }
@@ -91,10 +92,12 @@ pub fn Survey.new(take yard: Yard) -> Survey {
 
   laid = layout.lay_out(yard.tracks)
   traffic = Traffic(laid, yard.fleet)
+  network = Network(laid)
   var sidings = List<Siding>()
   for index, line in laid.lines {
     if line.role is :siding(locomotives) {
-      sidings.push(survey_siding(yard, laid, traffic, index, locomotives))
+      room = standing_room(laid, network, index, yard.end_margin)
+      sidings.push(survey_siding(yard, laid, traffic, index, room, locomotives))
     }
   }
 
@@ -106,22 +109,28 @@ fn survey_siding(
   laid: Layout,
   traffic: Traffic,
   line: Size,
+  room: Span,
   locomotives: Count,
 ) -> Siding {
   vehicles = yard.fleet
   zones = traffic.fouling_zones(laid, line, vehicles.car, yard.clearance)
     + traffic.fouling_zones(laid, line, vehicles.locomotive, yard.clearance)
-  room = standing_room(laid.lines[line], yard.end_margin)
   train = yard.trains.get(laid.lines[line].name)
   Siding(line, laid.lines[line].chain, room, zones, vehicles, locomotives, train)
 }
 
-// A train stops short of any end where the rails don't go on.
-fn standing_room(line: Line, end_margin: Meters) -> Span {
+// A train stops short of where the rails end, on its own line or beyond a switch.
+fn standing_room(laid: Layout, network: Network, index: Size, end_margin: Meters) -> Span {
+  line = laid.lines[index]
+  (before, after) = network.rails_beyond(laid, index, F64(end_margin))
   Span {
-    start: if line.start is :switch(_) { 0 } else { end_margin },
-    end: if line.end is :switch(_) { line.length() } else { line.length() - end_margin },
+    start: setback(line.start, before, end_margin),
+    end: line.length() - setback(line.end, after, end_margin),
   }
+}
+
+fn setback(end: Terminus, rails_beyond: F64, end_margin: Meters) -> Meters {
+  if end is :switch(_) { max(end_margin - to_meters(rails_beyond), 0) } else { end_margin }
 }
 
 fn Siding.new(
