@@ -154,3 +154,13 @@ test "a limit that keeps a locomotive out names the track that it would foul the
   expect words_of(panel).last_items(2)
     == ["note: Limit at 3.3 m, to clear Across", "note: Limit at 25.2 m, to clear Inner"]
 }
+
+test "a viewer doesn't have to paint every train again for each close-up" {
+  roads = List.filled_by(10, road => Text("""
+    siding R{road} at 0 {road * 6} heading 0 locomotives 0
+      straight 1200
+    train T on R{road} locomotives 0 cars 100
+    """))
+  windows = details_of(roads.join("\n")).flat_map(panel => panel.windows)
+  expect windows.sum(window => of_class(window.marks, "car").size) < 1000
+}
