@@ -1,6 +1,8 @@
-import ../model/clearance { air_between }
-import ../model/rails { Spot }
+import ../model/clearance { air_between, outline }
+import ../model/rails { Spot, lay_roads, spot_at }
+import ../model/yards { Shape, any_yard }
 import ../samples { balloon, passing_loop, yard_of }
+import ../trains { Train }
 import ./sheet
 import ./viewer { Mark, Panel, of_class, panels }
 
@@ -163,4 +165,35 @@ test "a viewer doesn't have to paint every train again for each close-up" {
     """))
   windows = details_of(roads.join("\n")).flat_map(panel => panel.windows)
   expect windows.sum(window => of_class(window.marks, "car").size) < 1000
+}
+
+test "a close-up holds every vehicle that's in view, and none that's far out of it" {
+  var yard = any_yard(each(Shape.all), each(0..3))
+  for track in yard.tracks.filter(track => track.role is :siding(_)) {
+    yard.trains[track.name] = Train { name: "Ore", locomotives: 0, cars: 40, at: 0 }
+  }
+
+  surveyed = Survey(yard)
+  roads = lay_roads(yard)
+  car = yard.fleet.car
+  var cars = List<[Spot; 4]>()
+  for siding in surveyed.sidings {
+    for index in 0..min(40, surveyed.layout.lines[siding.line].length().units / car.length.units) {
+      cars.push(outline(roads[siding.line].rails, car, (F64(index) + 0.5) * F64(car.length)))
+    }
+  }
+
+  to_corner = window_size.length() / 2.0 / limit_scale
+  bands = panels(sheet.draw(surveyed))
+  for index, panel in bands.last_items(surveyed.sidings.size) {
+    siding = surveyed.sidings[index]
+    limits = siding.limits else continue
+    for side, limit in [limits.start, limits.end] {
+      focus = spot_at(roads[siding.line].rails, F64(limit))
+      near = cars.count(corners => corners.any(corner => corner.to(focus) < to_corner))
+      not_far = cars.count(corners => corners.any(corner => corner.to(focus) < 1.5 * to_corner))
+      drawn = panel.windows[side].marks.count(mark => mark.class is "car" | "outside")
+      expect near <= drawn <= not_far
+    }
+  }
 }
