@@ -5,6 +5,7 @@ import vectors { vec2 }
 import ../fouling { Conflict }
 import ../geometry { Point, Pose }
 import ../layout { Gap, Line }
+import ../rectangle { Rectangle }
 import ../report
 import ../survey { Siding, Survey }
 import ../trains { Standing }
@@ -44,7 +45,8 @@ pub fn of_siding(survey: Survey, scene: Scene, siding: Siding) -> Band {
     ] {
       window = Window { scene, corner, focus: line.chain.pose_at(F64(limit)), scale: limit_scale }
       caption = "Limit at {figure(limit)} m, {reason(survey, conflict)}"
-      parts.push(window.draw("<use href='#yard'/>{outlines(scene, conflict)}", caption))
+      vehicles = scene.vehicles(shape => window.may_show(shape))
+      parts.push(window.draw("<use href='#tracks'/>{vehicles}{outlines(scene, conflict)}", caption))
       parts.push(limit_marker(window.middle(), facing))
     }
   }
@@ -75,9 +77,13 @@ pub fn of_gap(scene: Scene, line: Line, gap: Gap) -> Band {
 }
 
 // A close-up. It's turned so that `focus` points to the right, as the strip diagram does.
-type Window { scene: Scene, corner: Point, focus: Pose, scale: F64 }
+type Window { scene: read Scene, corner: Point, focus: Pose, scale: F64 }
 
 fn Window.middle(self) -> Point { @corner + window_size / 2.0 }
+
+fn Window.may_show(self, shape: Rectangle) -> Bool {
+  shape.distance_to(@focus.point) * @scale <= window_size.length() / 2.0
+}
 
 fn Window.locate(self, point: Point) -> Point {
   offset = point - @focus.point

@@ -13,7 +13,7 @@ const padding = 30.0
 const max_height = 760.0
 
 // `scale` is in pixels to the meter. The middle of the yard is at y = 0.
-type View { scene: Scene, scale: F64 }
+type View { scene: read Scene, scale: F64 }
 
 fn View.locate(self, point: Point) -> Point {
   vec2(sheet_width / 2.0, 0.0) + @scene.locate(point) * @scale
@@ -32,8 +32,8 @@ pub fn draw(survey: Survey, scene: Scene) -> Band {
   height = middle + edge + callouts.height(below) + 1.5 * padding
   picture: Html = """
     <g transform="translate(0 {px(middle)})">
-    <use href="#yard" transform="translate({sheet_width / 2.0} 0) scale({scale})"
-      stroke-width="{min(0.8 / scale, 0.5)}"/>
+    <g transform="translate({sheet_width / 2.0} 0) scale({scale})">
+    <use href="#tracks" stroke-width="{min(0.8 / scale, 0.5)}"/>{scene.vehicles(_ => true)}</g>
     {callouts.draw(above, -edge)}{callouts.draw(below, edge)}{markers(survey, view)}</g>
 
     """

@@ -3,7 +3,6 @@ import markup
 import vectors { vec2 }
 import ../fleet { Fleet }
 import ../geometry { Chain, Point, Pose, Segment }
-import ../layout { Layout }
 import ../overhang
 import ../rectangle { Rectangle }
 import ../survey { Siding, Survey }
@@ -11,16 +10,21 @@ import ../units { Span }
 
 // The drawing's origin is the middle of the yard, since viewers lose the last digits of large map
 // coordinates. Its y runs down the page.
-pub type Scene { pub readonly bounds: Rectangle }
+pub type Scene { pub readonly bounds: Rectangle, bodies: List<Body> }
 
-pub fn Scene.new(layout: Layout) -> Scene {
+data Body { shape: Rectangle, class: Text }
+
+pub fn Scene.new(survey: Survey) -> Scene {
+  bodies = survey.sidings.flat_map(
+    siding => train_bodies(siding, survey.layout.lines[siding.line].chain, survey.yard.fleet)
+  )
   var points = List<Point>()
-  for line in layout.lines {
+  for line in survey.layout.lines {
     for segment in line.chain.segments { points.extend(waypoints(segment, 1.0)) }
   }
 
   // The margin is for the width of the tracks and the vehicles.
-  Scene { bounds: Rectangle.around(points, vec2(1.0, 0.0)).grown(3.0) }
+  Scene { bounds: Rectangle.around(points, vec2(1.0, 0.0)).grown(3.0), bodies }
 }
 
 // Returns both ends of a segment, and points between them that are at most this many degrees apart.
@@ -63,18 +67,26 @@ pub fn Scene.outline(self, rectangle: Rectangle, class: Str) -> Html {
   "<polygon class='{class}' points='{points}'/>\n"
 }
 
-// Defines #yard, which is everything, and #rails, which is just the center lines. Those take their
-// width from the view that uses them.
+// A viewer builds all that a view holds, even outside its frame, so each view picks its vehicles.
+pub fn Scene.vehicles(self, is_in_view: fn(Rectangle) -> Bool) -> Html {
+  var drawn = List<Html>()
+  for body in @bodies {
+    if is_in_view(body.shape) { drawn.push(@outline(body.shape, body.class)) }
+  }
+
+  "<g class='vehicles'>{drawn}</g>"
+}
+
+// Defines #tracks, which is all but the vehicles, and #rails, which is just the center lines. Those
+// take their width from the view that uses them.
 pub fn Scene.definitions(self, survey: Survey) -> Html {
-  var beds = List<Html>(), rails = List<Html>(), buffers = List<Html>(), vehicles = List<Html>()
+  var beds = List<Html>(), rails = List<Html>(), buffers = List<Html>()
   for siding in survey.sidings {
     chain = survey.layout.lines[siding.line].chain
     beds.push(@stroke(chain.segments, "no-standing"))
     for (span, class) in clear_parts(siding) {
       beds.push(@stroke(chain.part(F64(span.start), F64(span.end)), class))
     }
-
-    vehicles.append(@train(siding, chain, survey.yard.fleet))
   }
 
   for line in survey.layout.lines {
@@ -87,11 +99,10 @@ pub fn Scene.definitions(self, survey: Survey) -> Html {
   }
 
   """
-    <defs><g id="yard">
+    <defs><g id="tracks">
     <g class="bed">{beds}</g>
     <g id="rails">{rails}</g>
-    {buffers}<g class="vehicles">{vehicles}</g>
-    </g></defs>
+    {buffers}</g></defs>
     """
 }
 
@@ -109,10 +120,10 @@ fn Scene.buffer_stop(self, end: Pose) -> Html {
 }
 
 // Only the vehicles that are wholly on the siding's rails are drawn.
-fn Scene.train(self, siding: Siding, chain: Chain, vehicles: Fleet) -> List<Html> {
+fn train_bodies(siding: Siding, chain: Chain, vehicles: Fleet) -> List<Body> {
   standing = siding.standing else return []
   rails = Span { start: 0, end: units.to_meters(chain.length()) }
-  var drawn = List<Html>(), start = standing.span.start
+  var drawn = List<Body>(), start = standing.span.start
   for index in 0..standing.train.locomotives + standing.train.cars {
     is_locomotive = index < standing.train.locomotives
     vehicle = if is_locomotive { vehicles.locomotive } else { vehicles.car }
@@ -121,7 +132,8 @@ fn Scene.train(self, siding: Siding, chain: Chain, vehicles: Fleet) -> List<Html
     if not rails.covers(span) { continue }
     is_inside = siding.limits is some(limits) and limits.covers(span)
     class = if not is_inside { "outside" } else if is_locomotive { "locomotive" } else { "car" }
-    drawn.push(@outline(overhang.body_at(chain, vehicle, F64(span.start + span.end) / 2.0), class))
+    shape = overhang.body_at(chain, vehicle, F64(span.start + span.end) / 2.0)
+    drawn.push(Body { shape, class })
   }
 
   drawn

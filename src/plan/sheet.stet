@@ -13,7 +13,7 @@ import ./shapes { Band, box, gap_marker, label, limit_marker, margin, px, rule, 
 const style: Html = embed "style.html"
 
 pub fn draw(survey: Survey) -> Text {
-  drawing = Scene(survey.layout)
+  drawing = Scene(survey)
   var bands: List<Band> = [heading(survey.yard), overview.draw(survey, drawing), legend()]
   for line in survey.layout.lines {
     if line.end is :gap(gap) { bands.push(details.of_gap(drawing, line, gap)) }

@@ -1,4 +1,5 @@
 import ../samples { passing_loop, yard_of }
+import ./viewer { of_class, panels }
 
 fn plan_of(tracks: Str) -> Text { draw(Survey(yard_of(tracks))) }
 
@@ -16,9 +17,10 @@ test "the usable track is drawn from limit to limit" {
 test "each vehicle is drawn, and one that's past a limit stands out" {
   (cars, outside) = each((31, 0), (32, 1))
   plan = plan_of("{passing_loop}\ntrain Ore on Loop locomotives 2 cars {cars}")
-  expect plan.count("<polygon class='car'") == cars
-  expect plan.count("<polygon class='locomotive'") == 2 - outside
-  expect plan.count("<polygon class='outside'") == outside
+  in_overview = panels(plan)[1].marks
+  expect of_class(in_overview, "car").size == cars
+  expect of_class(in_overview, "locomotive").size == 2 - outside
+  expect of_class(in_overview, "outside").size == outside
 }
 
 test "each siding is labeled with its capacity, and each track and switch with its name" {
