@@ -1,6 +1,6 @@
 // These tests run the real main on a simulated machine.
 import server/scenarios { CommandResult, read_file, run_command, start_command, write_file }
-import ./samples { faulty, passing_loop, settings }
+import ./samples { faulty, passing_loop, settings, tiny_loops }
 
 const loop_yard: Text = "yard Crossing\n{settings}\n{passing_loop}\n"
 
@@ -117,6 +117,13 @@ test "input that can't be used exits with 2" with scenarios {
     expect run_command("wrong") == refusal("wrong:2: a line can't begin with 'bridge'")
     expect run_command("binary") == refusal("binary: the file isn't UTF-8 text")
     expect run_command("x") == refusal("\"x\": no such file or folder")
+  })
+}
+
+test "a yard with too many ways through its switches is refused" with scenarios {
+  with_tool(() => {
+    expect run_command("-", input: "{settings}\n{tiny_loops(10)}")
+      == refusal("-: the switches within a vehicle's length of L0 lead more than 32 ways")
   })
 }
 

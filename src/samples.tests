@@ -63,3 +63,17 @@ pub const faulty = """
   train Long on Short locomotives 2 cars 0
   train Lost on Tiny locomotives 0 cars 1
   """
+
+// Passing loops of under a meter, one after another, so that one vehicle stands over all of them.
+pub fn tiny_loops(count: Size) -> Text {
+  bend = "radius 22 angle 0.5"
+  var main = "track Main at 0 0 heading 0\n", loops = ""
+  for index in 0..count {
+    main.add("switch W{index} facing left {bend}\nstraight 0.4\n")
+    main.add("switch E{index} trailing left {bend}\n")
+    loops.add("track L{index} from W{index}\ncurve right {bend}\nstraight adjustable\n")
+    loops.add("curve right {bend}\njoin E{index}\n")
+  }
+
+  main + loops
+}
