@@ -3,6 +3,10 @@
 import ./geometry { Chain, Pose, Segment }
 import ./layout { Joint, Layout }
 
+// Each way has to be searched, and tiny loops can double their number again and again. This allows
+// for five switches in a row under one vehicle, where real ones have room for two or three.
+const max_ways = 32
+
 // The line starts `offset` meters along the chain. The buffer stops are measured along it too, and
 // are infinitely far where there are none.
 pub data Route { line: Size, chain: Chain, offset: F64, buffer_behind: F64, buffer_ahead: F64 }
@@ -100,6 +104,8 @@ fn Network.onward(self, walk: Walk) -> List<Link> {
 
 // Returns each way to go on for `length` meters or more. Where the rails end, a walk goes straight.
 fn Network.walks(self, start: Walk, length: F64) -> List<Walk> {
+  claim result.size <= max_ways
+
   var finished = List<Walk>(), pending: List<Walk> = [start]
   while pending.pop() is some(walk) {
     if walk.length >= length {
