@@ -44,3 +44,4 @@
 - No radius may be less than a vehicle's length, and no width or bogie spacing more than it.
 - A piece's length or radius is at most 100 km, a coordinate 10,000 km, the clearance 10 m and a
   count 100,000. A vehicle's dimensions are from 1 to 100 m, and a switch's angle from 0.5° to 45°.
+- A yard is refused if the switches within a vehicle's length of a track's end lead over 32 ways.

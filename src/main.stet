@@ -6,7 +6,6 @@ import ./plan/sheet
 import ./report
 import ./statement { Mistake }
 import ./survey { Survey }
-import ./yard { Yard }
 import ./yard_file
 
 const exit_faulty_yard: u8 = 1
@@ -31,8 +30,8 @@ fn read_text(file: cli.FileOrDash) -> Text {
   bytes.into_text() else fail Mistake { line_number: none, message: "the file isn't UTF-8 text" }
 }
 
-fn read_yard(file: cli.FileOrDash) -> Yard {
-  yard_file.parse(read_text(file)) catch Mistake(mistake) {
+fn survey_file(file: cli.FileOrDash) -> Survey {
+  Survey(yard_file.parse(read_text(file))) catch Mistake(mistake) {
     line = if mistake.line_number is some(number) { ":{number}" } else { "" }
     fail Failure { exit_code: exit_bad_input, message: "{file.text()}{line}: {mistake.message}" }
   }
@@ -53,7 +52,7 @@ fn write_results(surveyed: Survey, options: Options) {
 }
 
 fn run(options: Options) -> u8 {
-  surveyed = Survey(read_yard(options.yard))
+  surveyed = survey_file(options.yard)
   write_results(surveyed, options) catch io.Error(e) {
     fail Failure { exit_code: exit_lost_output, message: "can't write the output: {e}" }
   }

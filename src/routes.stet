@@ -2,6 +2,7 @@
 // on the next, so a route goes on a little beyond both ends, by every way that the switches allow.
 import ./geometry { Chain, Pose, Segment }
 import ./layout { Joint, Layout }
+import ./statement { Mistake }
 
 // Each way has to be searched, and tiny loops can double their number again and again. This allows
 // for five switches in a row under one vehicle, where real ones have room for two or three.
@@ -23,9 +24,11 @@ pub fn all_routes(layout: Layout, overrun: F64) -> List<Route> {
   for index, line in layout.lines {
     segments = line.chain.segments
     (first, last) = exits(layout, index)
-    for before in network.walks(first, overrun) {
+    ways_in = network.walks(first, overrun) else fail too_many_ways(line.name)
+    ways_out = network.walks(last, overrun) else fail too_many_ways(line.name)
+    for before in ways_in {
       approach = before.segments.reversed().map(segment => segment.reversed())
-      for after in network.walks(last, overrun) {
+      for after in ways_out {
         chain = Chain(approach + segments + after.segments)
         routes.push(Route {
           line: index,
@@ -39,6 +42,11 @@ pub fn all_routes(layout: Layout, overrun: F64) -> List<Route> {
   }
 
   routes
+}
+
+fn too_many_ways(name: Str) -> Mistake {
+  message = "the switches within a vehicle's length of {name} lead more than {max_ways} ways"
+  Mistake { line_number: none, message }
 }
 
 // Returns walks that are about to leave the line, by its start and by its end.
@@ -102,12 +110,14 @@ fn Network.onward(self, walk: Walk) -> List<Link> {
   @links[walk.joint].filter(link => link.segment.start.forward().dot(forward) > 0.0)
 }
 
-// Returns each way to go on for `length` meters or more. Where the rails end, a walk goes straight.
-fn Network.walks(self, start: Walk, length: F64) -> List<Walk> {
-  claim result.size <= max_ways
+// Returns each way to go on for `length` meters or more, or none if there are too many. Where the
+// rails end, a walk goes straight.
+fn Network.walks(self, start: Walk, length: F64) -> List<Walk>? {
+  claim if result is some(ways) { ways.size <= max_ways }
 
   var finished = List<Walk>(), pending: List<Walk> = [start]
   while pending.pop() is some(walk) {
+    if finished.size == max_ways { return none }
     if walk.length >= length {
       finished.push(walk)
       continue

@@ -1,4 +1,4 @@
-import ./samples { balloon, passing_loop, yard_of }
+import ./samples { balloon, passing_loop, tiny_loops, yard_of }
 
 fn routes_of(tracks: Str) -> List<Route> {
   all_routes(layout.lay_out(yard_of(tracks).tracks), 15.0)
@@ -46,4 +46,24 @@ test "a line that joins a switch leads on by either side of the next" {
   ends =
     routes.filter(route => route.line == 2).map(route => route.chain.pose_at(route.chain.length()))
   expect ends.map(pose => pose.point.y.round_to(2)).sorted_by(y => y) == [0.0, 6.03]
+}
+
+test "five switches under one vehicle are followed every way, and six are refused" {
+  expect routes_of(tiny_loops(6)).count(route => route.line == 1) == 32
+  expect routes_of(tiny_loops(each(7, 200))) fails Mistake { .. }
+}
+
+test "a fan of 256 roads, with short switches and no track between them, isn't refused" {
+  bend = "left radius 50 angle 1:8"
+  var lines: List<Text> = ["track T1 at 0 0 heading 0", "switch Lead trailing {bend}"]
+  for road in 1..=256 {
+    if road > 1 { lines.push("track T{road} from S{road - 1}") }
+    var switch = 2 * road - 1
+    while switch < 256 {
+      lines.push("switch S{switch} facing {bend}")
+      switch *= 2
+    }
+  }
+
+  expect routes_of("{lines.join("\n")}\ntrack In from Lead").count(route => route.line == 256) == 8
 }

@@ -1,7 +1,7 @@
 // Reads one line of a yard file, a word at a time.
 import ./units { Meters, figure }
 
-// What's wrong with a yard file. There's no line number if the trouble is a missing line.
+// What's wrong with a yard file. There's no line number if no one line is at fault.
 pub data Mistake { line_number: Int?, message: Text }
 
 pub type Statement { pub readonly line_number: Int, words: List<Text>, position: Size = 0 }

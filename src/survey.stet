@@ -73,20 +73,24 @@ spec fn Siding.is_for(self, line: Line, yard: Yard) -> Bool {
 }
 
 pub fn Survey.new(take yard: Yard) -> Survey {
-  claim identical(result.yard, old yard)
-  claim every siding in result.sidings {
+  // Only a yard whose traffic can't be followed is refused.
+  claim succeeds or Traffic.new called
+  claim if Traffic.new returned _ { succeeds }
+
+  claim if succeeds { identical(result.yard, old yard) }
+  claim fails or every siding in result.sidings {
     siding.line < result.layout.lines.size
       and siding.is_for(result.layout.lines[siding.line], result.yard)
   }
 
   // No siding is left out.
-  claim every index, line in result.layout.lines {
+  claim fails or every index, line in result.layout.lines {
     if line.role is :siding(_) {
       any siding in result.sidings { siding.line == index }
     }
   }
 
-  claim every track in result.yard.tracks {
+  claim fails or every track in result.yard.tracks {
     any line in result.layout.lines { line.is_laid_from(track) }
   }
 
