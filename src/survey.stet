@@ -64,6 +64,18 @@ spec fn Siding.keeps_margin(self, line: Line, margin: Meters) -> Bool {
     }
 }
 
+// Whether no vehicle that stands between the limits is in one of the zones.
+spec fn Siding.avoids(self, zones: [Zone]) -> Bool {
+  span = @limits else return true
+  every zone in zones {
+    every at: Meters {
+      if span.start <= at and at + zone.foul.vehicle_length <= span.end {
+        at < zone.foul.first or at > zone.foul.last
+      }
+    }
+  }
+}
+
 // Whether these are the results for this line, by what the planner listed for it.
 spec fn Siding.is_for(self, line: Line, yard: Yard) -> Bool {
   line.role == :siding(@locomotives)
@@ -116,6 +128,10 @@ fn survey_siding(
   room: Span,
   locomotives: Count,
 ) -> Siding {
+  // The limits hold for both kinds of vehicle, at the clearance that was listed.
+  claim result.avoids(traffic.fouling_zones(laid, line, yard.fleet.car, yard.clearance))
+  claim result.avoids(traffic.fouling_zones(laid, line, yard.fleet.locomotive, yard.clearance))
+
   vehicles = yard.fleet
   zones = traffic.fouling_zones(laid, line, vehicles.car, yard.clearance)
     + traffic.fouling_zones(laid, line, vehicles.locomotive, yard.clearance)
