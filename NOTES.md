@@ -10,6 +10,9 @@
   to spare can count as a foul. That costs a few tenths of a meter where tracks graze, and a whole
   siding that curves beside another at just the least spacing. Searching to a millimeter gives that
   track back, but takes a minute or more for such a siding.
+- **Should a clearance that's longer than a vehicle be refused?** It's accepted. If it's more than
+  two or three times a siding's tightest radius, traffic that's only ahead counts as passing, and
+  the siding has nowhere to stand.
 
 ## Rules that must always hold
 1. A car or a locomotive that stands between the stopping limits leaves the clearance to anything
@@ -37,7 +40,8 @@
 - Clearance is judged to the nearest millimeter. Sway and cant have to be included in it.
 - Fouls are found to within a centimeter of air, on the safe side. Limits are then rounded inward to
   0.1 m.
-- A clear stretch has to hold a car.
+- A clear stretch has to hold a car. One that begins where a locomotive would foul is only drawn as
+  clear if it's the one that counts.
 - A train's length is the sum of its vehicles' lengths, measured along the center line.
 - A siding takes one train. Its locomotives are toward the siding's start, and without `at` it's
   drawn up to the far limit.
