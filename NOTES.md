@@ -1,29 +1,26 @@
 # Notes
 
 ## Open questions
-- **May a train stand across a switch in the middle of its own siding?** The spec says that cars
-  near a switch block the next track, so here it may not. Such a siding has several clear
-  stretches, and its stopping limits and capacity are those of the longest.
-- **Does a loop that fails to close have a capacity?** The spec asks for the capacity of every
-  siding, so it gets one, for the rails as they lie. Its gap is shown beside it.
-- **Is a centimeter fine enough?** On curves of about 100 m radius or less, a few millimeters of air
-  to spare can count as a foul. That costs a few tenths of a meter where tracks graze, and a whole
-  siding that curves beside another at just the least spacing. Searching to a millimeter gives that
-  track back, but takes a minute or more for such a siding.
-- **Should a clearance that's longer than a vehicle be refused?** It's accepted. If it's more than
-  two or three times a siding's tightest radius, traffic that's only ahead counts as passing, and
-  the siding has nowhere to stand.
+None.
 
 ## Rules that must always hold
 1. A car or a locomotive that stands between the stopping limits leaves the clearance to anything
-   that passes on another track, with the overhang of both on curves.
+   that passes on another track, with the overhang of both on curves, unless its siding is allowed
+   to block that track.
 2. The stopping limits give away no usable track, beyond rounding.
 3. A siding's capacity is the most whole cars that fit between its limits with the locomotives.
 4. A train is marked as fitting only if all of it stands between the stopping limits.
 5. Closing a loop changes the length of its one adjustable straight, and nothing else.
 6. Track ends that fail to meet are shown with their gap, and are never bent together.
+7. A train marked as fitting leaves the clearance to anything passing on every other track, except
+   those that its verdict names, and its siding is allowed to block all of those.
+8. Two trains marked as fitting always leave the clearance between them.
+9. Nothing that `allow` brings shows in the report or the plan of a yard with no `allow` line.
 
 ## Other rules
+- A train stands across a switch only by `allow`. Otherwise a siding with a switch in it has several
+  clear stretches, and its stopping limits and capacity are those of the longest.
+- A loop with a gap keeps its capacity, for the rails as they lie.
 - Ends meet if they're within 5 mm and 0.01°. Even then, nothing is moved.
 - An adjustable straight gets the length, to the millimeter and never below 0, that leaves the
   smallest gap. If it joins a switch in its own track, it has to come after that switch.
@@ -39,13 +36,29 @@
 - Tracks that cross are on one level, and foul each other.
 - Clearance is judged to the nearest millimeter. Sway and cant have to be included in it.
 - Fouls are found to within a centimeter of air, on the safe side. Limits are then rounded inward to
-  0.1 m.
+  0.1 m. So on curves of about 100 m radius or less, a few millimeters to spare can count as a foul.
+- A clearance that's longer than a vehicle is accepted. If it's more than two or three times a
+  siding's tightest radius, traffic that's only ahead counts as passing, and nothing can stand.
 - A clear stretch has to hold a car. One that begins where a locomotive would foul is only drawn as
   clear if it's the one that counts.
 - A train's length is the sum of its vehicles' lengths, measured along the center line.
-- A siding takes one train. Its locomotives are toward the siding's start, and without `at` it's
-  drawn up to the far limit.
+- A siding takes one train. Its locomotives are toward the siding's start, and one that's too long
+  and has no `at` is drawn up to the far limit.
 - No radius may be less than a vehicle's length, and no width or bogie spacing more than it.
 - A piece's length or radius is at most 100 km, a coordinate 10,000 km, the clearance 10 m and a
   count 100,000. A vehicle's dimensions are from 1 to 100 m, and a switch's angle from 0.5° to 45°.
 - A yard is refused if the switches within a vehicle's length of a track's end lead over 32 ways.
+
+## Blocking
+- `allow A to block B` has A's limits, capacity and verdict worked out as if nothing passed on B. The
+  end margin, a branch that B fails to reach and a track that branches from B all still count.
+- No siding may block itself, no two may block each other, and no `allow` line may be repeated.
+- A train blocks a track if a car or a locomotive would foul it anywhere within the train's span,
+  widened to the 0.1 m marks. That isn't a fault.
+- A train that fits and has no `at` stands with its far end on a mark, where it blocks the fewest
+  tracks, and as far along as that lets it.
+- The stretches that block nothing are those that would be drawn as usable or clear without the
+  siding's `allow` lines, and lie wholly between its limits. One inside another isn't listed again.
+- Outside a siding's limits, track is only drawn as clear if it blocks nothing.
+- A close-up never gives an allowed track as a limit's reason. It gives the toe of the siding's
+  switch only if no other track and no end margin sets the same limit.
