@@ -1,6 +1,7 @@
 // A yard as the planner lists it, before anything is placed.
 import ./fleet { Count, Fleet }
 import ./geometry { Pose }
+import ./permits { Permits }
 import ./trains { Train }
 import ./units { Meters }
 
@@ -11,6 +12,7 @@ pub data Yard {
   fleet: Fleet,
   tracks: List<Track>,
   trains: Map<Text, Train>,  // by the name of the siding that each stands on
+  permits: Permits,
 }
 
 pub data Track { name: Text, role: Role, start: Start, pieces: List<Piece> = [], end: End = :open }

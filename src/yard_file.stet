@@ -2,6 +2,7 @@
 import vectors { vec2 }
 import ./fleet { Count, Dimension, Fleet, Vehicle }
 import ./geometry { Pose }
+import ./permits { Permits }
 import ./statement { Mistake, Statement }
 import ./trains { Train }
 import ./units { Meters, figure }
@@ -20,6 +21,7 @@ type Draft {
   locomotive: Vehicle? = none,
   tracks: List<Track> = [],
   trains: Map<Text, Train> = Map(),
+  permits: Permits = Permits(),
   switch_lines: Map<Text, Int> = Map(),
   connected_switches: Set<Text> = Set(),
   unjoined_adjustable_line: Int? = none,
@@ -54,6 +56,7 @@ fn Draft.read_line(edit self, edit line: Statement) {
     "buffer" => @end_track(:buffer, line)
     "join" => @end_track(:join(@connect_switch(edit line)), line)
     "train" => @add_train(edit line)
+    "allow" => @add_permit(edit line)
     else => fail line.mistake("a line can't begin with '{keyword}'")
   }
 }
@@ -172,21 +175,44 @@ fn Draft.check_adjustable_is_joined(self) {
   }
 }
 
+fn Draft.read_siding_name(self, edit line: Statement) -> Text {
+  name = line.word("a siding's name")
+  if not @tracks.any(track => track.name == name and track.role is :siding(_)) {
+    fail line.mistake("no siding named {name} is listed above")
+  }
+
+  name
+}
+
 // A siding takes one train, or two could each be said to fit in the same place.
 fn Draft.add_train(edit self, edit line: Statement) {
   name = line.word("a name")
   line.keyword("on")
-  siding = line.word("a siding's name")
-  if not @tracks.any(track => track.name == siding and track.role is :siding(_)) {
-    fail line.mistake("no siding named {siding} is listed above")
-  }
-
+  siding = @read_siding_name(edit line)
   if @trains.has(siding) { fail line.mistake("there's already a train on {siding}") }
   locomotives = read_count(edit line, "locomotives")
   cars = read_count(edit line, "cars")
   if locomotives + cars == 0 { fail line.mistake("a train needs a locomotive or a car") }
   at = if line.accept("at") { some(line.meters(0, max_coordinate)) } else { none }
   @trains[siding] = Train { name, locomotives, cars, at }
+}
+
+fn Draft.add_permit(edit self, edit line: Statement) {
+  siding = @read_siding_name(edit line)
+  line.keyword("to")
+  line.keyword("block")
+  name = line.word("a track's name")
+  if not @tracks.any(track => track.name == name) {
+    fail line.mistake("no track named {name} is listed above")
+  }
+
+  @permits.grant(siding, name) catch refusal {
+    fail line.mistake(match refusal {
+      :itself => "{siding} can't block itself"
+      :repeated => "{siding} is already allowed to block {name}"
+      :mutual => "{name} is allowed to block {siding}, and two sidings can't block each other"
+    })
+  }
 }
 
 fn missing(keyword: Str) -> Mistake {
@@ -227,5 +253,6 @@ fn Draft.finish(self) -> Yard {
     fleet: @vehicles(),
     tracks: @tracks,
     trains: @trains,
+    permits: @permits,
   }
 }

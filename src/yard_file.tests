@@ -88,6 +88,36 @@ test "a train needs a siding to itself" {
   expect mistake_after("join E", "join E\n{lines}") == mistake
 }
 
+const with_spare = "join E\nsiding Spare at 0 50 heading 0 locomotives 0\nstraight 100"
+
+test "a siding may be allowed to block any other tracks, even from among its pieces" {
+  lines = "allow Loop to block Main\nallow Loop to block Spare\nstraight 5"
+  read = yard_of("{passing_loop.replace("join E", with_spare)}\n{lines}")
+  expect read.permits.allows("Loop", "Main") and read.permits.allows("Loop", "Spare")
+  expect not read.permits.allows("Spare", "Loop") and not read.permits.allows("Spare", "Main")
+  expect read.tracks[2].pieces.size == 2
+}
+
+test "an allow line needs a siding and another track above it, and is given once and one way" {
+  (line, mistake) = each(
+    ("allow Later to block Main", "no siding named Later is listed above"),
+    ("allow Loop to block Later", "no track named Later is listed above"),
+    ("allow Loop to block W", "no track named W is listed above"),
+    ("allow Main to block Loop", "no siding named Main is listed above"),
+    ("allow Loop to block Loop", "Loop can't block itself"),
+    ("allow Loop to block Spare", "Loop is already allowed to block Spare"),
+    (
+      "allow Spare to block Loop",
+      "Loop is allowed to block Spare, and two sidings can't block each other",
+    ),
+    ("allow Loop to Main", "expected 'block', but found 'Main'"),
+    ("allow Loop to block Main Spare", "expected the end of the line, but found 'Spare'"),
+  )
+  later = "siding Later at 0 90 heading 0 locomotives 0\nstraight 100"
+  expect mistake_after("join E", "{with_spare}\nallow Loop to block Spare\n{line}\n{later}")
+    == "19: {mistake}"
+}
+
 test "no word is ignored" {
   expect mistake_after("straight 400", "strait 400") == "8: a line can't begin with 'strait'"
   expect mistake_after("straight 400", "straight 400 ft")
