@@ -28,8 +28,14 @@ const kept_length = 8.0
 // The passing vehicle, on the line with that index, that a parked one comes too close to.
 pub data Conflict { line: Size, parked: Rectangle, passing: Rectangle }
 
-// A foul, and the cause of each part of it, in order.
-pub type Zone { pub readonly foul: Foul, vehicle: Vehicle, causes: List<Cause> }
+// A foul, and the cause of each part of it, in order. If it's of a line that may be blocked,
+// `allowed` is that line. Otherwise it's of any of the others.
+pub type Zone {
+  pub readonly foul: Foul,
+  pub readonly allowed: Size?,
+  vehicle: Vehicle,
+  causes: List<Cause>,
+}
 
 // The passing vehicle that's fouled in the part that ends at `last`.
 data Cause { last: Meters, line: Size, passing: Rectangle }
@@ -94,13 +100,15 @@ fn Traffic.halves(self, whole: Passage) -> [Passage; 2] {
   ]
 }
 
-// Returns the zones, in order, where this vehicle would foul if it stood on the line.
+// Returns the zones where this vehicle would foul if it stood on the line, in the order that they
+// end. Each of the `allowed` lines has zones of its own, which may overlap any others.
 pub fn Traffic.fouling_zones(
   self,
   layout: Layout,
   line: Size,
   vehicle: Vehicle,
   clearance: Meters,
+  allowed: [Size] = [],
 ) -> List<Zone> {
   chain = layout.lines[line].chain
   search = Search {
@@ -112,10 +120,26 @@ pub fn Traffic.fouling_zones(
     half_circle: pi / chain.unevenness(0.0, chain.length()).max_curvature,
   }
 
-  var zones = List<Zone>()
+  var zones = ZonesByGroup()
   positions = Span { start: 0, end: layout.lines[line].length() - vehicle.length }
-  if positions.end >= 0 { search.scan(positions, @passages, edit zones) }
-  zones
+  if positions.end >= 0 { search.scan(positions, @groups(allowed), edit zones) }
+  zones.values().flat_map(found => found).sorted_by(zone => zone.foul.last)
+}
+
+// The traffic on one allowed line, or on all of the others. A foul of one group mustn't hide a foul
+// of another, so each has its own result, but they share one search along the siding.
+data Group { allowed: Size?, passages: List<Passage> }
+
+type ZonesByGroup = Map<Size?, List<Zone>>
+
+fn Traffic.groups(self, allowed: [Size]) -> List<Group> {
+  apart = Set.of(allowed)
+  by_line = @passages.group_by(passage => {
+    line = @routes[passage.route].line
+    if apart.has(line) { some(line) } else { none }
+  })
+
+  by_line.map((line, passages) => Group { allowed: line, passages })
 }
 
 type Search {
@@ -130,24 +154,31 @@ type Search {
   half_circle: F64,
 }
 
-fn Search.scan(self, positions: Span, passages: [Passage], edit zones: List<Zone>) {
+fn Search.scan(self, positions: Span, groups: [Group], edit zones: ZonesByGroup) {
   parked = @park(positions)
   detail = F64(positions.length())
-  var nearby = List<Passage>()
-  for passage in passages {
-    @keep_nearby(parked, passage, max(detail, kept_length), edit nearby)
+  var in_doubt = List<Group>()
+  for group in groups {
+    var nearby = List<Passage>()
+    for passage in group.passages {
+      @keep_nearby(parked, passage, max(detail, kept_length), edit nearby)
+    }
+
+    suspect = @find_conflict(parked, nearby, detail) else continue
+    if positions.length() <= resolution {
+      @add_zone(edit zones, group.allowed, positions, suspect)
+    } else if positions.length() <= bridged_distance
+        and @fouled_from_both_ends(positions, nearby) is some(fouled) {
+      @add_zone(edit zones, group.allowed, positions, fouled)
+    } else {
+      in_doubt.push(Group { allowed: group.allowed, passages: nearby })
+    }
   }
 
-  suspect = @find_conflict(parked, nearby, detail) else return
-  if positions.length() <= resolution { return @add_zone(edit zones, positions, suspect) }
-  if positions.length() <= bridged_distance
-      and @fouled_from_both_ends(positions, nearby) is some(fouled) {
-    return @add_zone(edit zones, positions, fouled)
-  }
-
+  if in_doubt.is_empty() { return }
   middle = positions.start + positions.length().div(2, :down)
-  @scan(Span { start: positions.start, end: middle }, nearby, edit zones)
-  @scan(Span { start: middle, end: positions.end }, nearby, edit zones)
+  @scan(Span { start: positions.start, end: middle }, in_doubt, edit zones)
+  @scan(Span { start: middle, end: positions.end }, in_doubt, edit zones)
 }
 
 // The parked vehicle, anywhere in a range. As in a Passage, the positions are of its middle.
@@ -200,7 +231,14 @@ fn Search.fouled_from_both_ends(self, positions: Span, passages: [Passage]) -> P
   none
 }
 
-fn Search.add_zone(self, edit zones: List<Zone>, positions: Span, fouled: Passage) {
+fn Search.add_zone(
+  self,
+  edit by_group: ZonesByGroup,
+  allowed: Size?,
+  positions: Span,
+  fouled: Passage,
+) {
+  edit zones = by_group.get_or_insert(allowed, [])
   line = @traffic.routes[fouled.route].line
   cause = Cause { last: positions.end, line, passing: fouled.bounds }
   if edit zones.last() is some(zone) and zone.foul.last == positions.start {
@@ -210,5 +248,5 @@ fn Search.add_zone(self, edit zones: List<Zone>, positions: Span, fouled: Passag
   }
 
   foul = Foul { first: positions.start, last: positions.end, vehicle_length: @vehicle.length }
-  zones.push(Zone { foul, vehicle: @vehicle, causes: [cause] })
+  zones.push(Zone { foul, allowed, vehicle: @vehicle, causes: [cause] })
 }

@@ -1,11 +1,11 @@
 import ./samples { balloon, passing_loop, yard_of }
 
 // Returns where a car would foul on a line, or else on the track that's listed last.
-fn car_zones(tracks: Str, line: Size? = none) -> List<Zone> {
+fn car_zones(tracks: Str, line: Size? = none, allowed: [Size] = []) -> List<Zone> {
   yard = yard_of(tracks)
   laid = layout.lay_out(yard.tracks)
   Traffic(laid, yard.fleet)
-    .fouling_zones(laid, line else (yard.tracks.size - 1), yard.fleet.car, yard.clearance)
+    .fouling_zones(laid, line else (yard.tracks.size - 1), yard.fleet.car, yard.clearance, allowed)
 }
 
 const main_line = "track Main at 0 0 heading 0\nstraight 300"
@@ -170,4 +170,22 @@ test "a car with any room to spare between two fouls is clear, wherever they are
 test "a track that's only just long enough for a car is searched too" {
   zones = car_zones("{main_line}\ntrack Short at 50 3 heading 0\nstraight 11")
   expect zones.map(zone => zone.foul) == [Foul { first: 0, last: 0, vehicle_length: 11 }]
+}
+
+test "an allowed track's foul is found in full, even where it's inside another's" {
+  tracks = """
+    track West at 100 -50 heading 90
+      straight 100
+    track East at 105 -50 heading 90
+      straight 100
+    {main_line}
+    """
+  [joint] = car_zones(tracks) else panic("the two fouls overlap")
+  (allowed, lines): (List<Size>, List<Size?>) =
+    each(([0], [0, none]), ([1], [none, 1]), ([0, 1], [0, 1]))
+  [west, east] = car_zones(tracks, allowed: allowed) else panic("each has its own zone")
+  expect [west.allowed, east.allowed] == lines and joint.allowed is none
+  expect west.foul.first == joint.foul.first and 102.149 <= west.foul.last <= 102.17
+  expect 91.83 <= east.foul.first <= 91.851 and east.foul.last == joint.foul.last
+  expect west.causes.all(cause => cause.line == 0) and east.causes.all(cause => cause.line == 1)
 }
