@@ -25,11 +25,11 @@ pub spec fn is_candidate(span: Span, room: Span, fouls: [Foul]) -> Bool {
   is_mark(span.start) and is_mark(span.end) and is_clear(span, room, fouls)
 }
 
-fn mark_at_or_after(distance: Meters) -> Meters {
+pub fn mark_at_or_after(distance: Meters) -> Meters {
   Meters.units(distance.units.ceil_div(mark_spacing_mm) * mark_spacing_mm)
 }
 
-fn mark_at_or_before(distance: Meters) -> Meters {
+pub fn mark_at_or_before(distance: Meters) -> Meters {
   Meters.units(distance.units.floor_div(mark_spacing_mm) * mark_spacing_mm)
 }
 

@@ -1,6 +1,6 @@
 // These tests run the real main on a simulated machine.
 import server/scenarios { CommandResult, read_file, run_command, start_command, write_file }
-import ./samples { faulty, passing_loop, settings, tiny_loops }
+import ./samples { faulty, passing_loop, settings, tiny_loops, with_spur }
 
 const loop_yard: Text = "yard Crossing\n{settings}\n{passing_loop}\n"
 
@@ -87,6 +87,24 @@ test "a train gets a verdict, and exits with 1 if it doesn't fit" with scenarios
   with_tool(() => {
     outcome = run_command("-", input: "{loop_yard}train Ore on Loop locomotives 2 {consist}")
     expect outcome.exit_code == exit_code and outcome.stdout.ends_with("  {verdict}\n")
+  })
+}
+
+test "a verdict names the tracks that are blocked, in the order that they're listed"
+    with scenarios {
+  yard = """
+    {settings}
+    track Across at 400 -50 heading 90
+      straight 100
+    {with_spur}
+    allow Long to block Spur
+    allow Long to block Across
+    train Ore on Long locomotives 0 cars 46
+    """
+  with_tool(() => {
+    outcome = run_command("-", input: yard)
+    expect outcome.exit_code == 0
+    expect outcome.stdout.ends_with("  fits, with 5.4 m to spare; blocks Across, Spur\n")
   })
 }
 

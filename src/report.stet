@@ -71,16 +71,22 @@ fn train_table(survey: Survey) -> Text {
       survey.layout.lines[siding.line].name,
       describe_consist(standing.train.locomotives, standing.train.cars),
       describe_span(standing.span),
-      describe_verdict(standing),
+      describe_verdict(standing, survey.layout),
     ])
   }
 
   unicode.format_table(rows, [:left, :left, :left, :right])
 }
 
-pub fn describe_verdict(standing: Standing) -> Text {
+pub fn describe_blocked(lines: [Size], layout: Layout) -> Text {
+  "blocks {lines.map(line => layout.lines[line].name).join(", ")}"
+}
+
+pub fn describe_verdict(standing: Standing, layout: Layout) -> Text {
   match standing.verdict {
-    :fits(spare) => "fits, with {figure(spare)} m to spare"
+    :fits(spare) if standing.blocks.is_empty() => "fits, with {figure(spare)} m to spare"
+    :fits(spare) =>
+      "fits, with {figure(spare)} m to spare; {describe_blocked(standing.blocks, layout)}"
     :too_long(excess) => "DOES NOT FIT: {figure(excess)} m too long"
     :misplaced(overrun) => "DOES NOT FIT: {figure(overrun)} m past a limit"
     :nowhere_to_stand => "DOES NOT FIT: nowhere to stand clear"

@@ -77,3 +77,13 @@ pub fn tiny_loops(count: Size) -> Text {
 
   main + loops
 }
+
+// The siding is 517.498 m long, and the toe of its switch is at 300 m.
+pub const with_spur = """
+  siding Long at 0 0 heading 0 locomotives 0
+    straight 300
+    switch S facing right radius 100 angle 10
+    straight 200
+  siding Spur from S locomotives 0
+    straight 100
+  """

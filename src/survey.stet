@@ -1,9 +1,10 @@
 // Works out all that the report and the plan show.
+import ./blocking { Blockable }
 import ./fleet { Count, Fleet, coupled_length }
 import ./fouling { Conflict, Traffic, Zone }
 import ./geometry { Chain }
 import ./layout { Layout, Line, Terminus }
-import ./limits
+import ./limits { Foul }
 import ./routes { Network }
 import ./trains { Standing, Train }
 import ./units { Meters, Span, to_meters }
@@ -14,9 +15,10 @@ pub data Survey { yard: Yard, layout: Layout, sidings: List<Siding> }
 pub data Siding {
   line: Size,
   locomotives: Count,
-  clear_stretches: List<Span>,  // those at whose start neither kind of vehicle would foul
-  limits: Span?,                // none if there's nowhere for a car to stand
-  capacity: Int?,               // none if there's no room for the locomotives
+  // those that block nothing, and at whose start no vehicle would foul
+  clear_stretches: List<Span>,
+  limits: Span?,   // none if there's nowhere for a car to stand
+  capacity: Int?,  // none if there's no room for the locomotives
   standing: Standing?,
 
   // What would happen just beyond each limit. It's none where the end of the rails sets the limit.
@@ -64,12 +66,12 @@ spec fn Siding.keeps_margin(self, line: Line, margin: Meters) -> Bool {
     }
 }
 
-// Whether no vehicle that stands between the limits is in one of the zones.
+// Whether no vehicle that stands between the limits is in a zone, but for those that are allowed.
 spec fn Siding.avoids(self, zones: [Zone]) -> Bool {
   span = @limits else return true
   every zone in zones {
     every at: Meters {
-      if span.start <= at and at + zone.foul.vehicle_length <= span.end {
+      if zone.allowed is none and span.start <= at and at + zone.foul.vehicle_length <= span.end {
         at < zone.foul.first or at > zone.foul.last
       }
     }
@@ -113,11 +115,21 @@ pub fn Survey.new(take yard: Yard) -> Survey {
   for index, line in laid.lines {
     if line.role is :siding(locomotives) {
       room = standing_room(laid, network, index, yard.end_margin)
-      sidings.push(survey_siding(yard, laid, traffic, index, room, locomotives))
+      allowed = allowed_lines(yard, laid, line.name)
+      sidings.push(survey_siding(yard, laid, traffic, index, room, locomotives, allowed))
     }
   }
 
   Survey { yard, layout: laid, sidings }
+}
+
+fn allowed_lines(yard: Yard, laid: Layout, siding: Str) -> List<Size> {
+  var allowed = List<Size>()
+  for index, line in laid.lines {
+    if yard.permits.allows(siding, line.name) { allowed.push(index) }
+  }
+
+  allowed
 }
 
 fn survey_siding(
@@ -127,16 +139,19 @@ fn survey_siding(
   line: Size,
   room: Span,
   locomotives: Count,
+  allowed: [Size],
 ) -> Siding {
   // The limits hold for both kinds of vehicle, at the clearance that was listed.
-  claim result.avoids(traffic.fouling_zones(laid, line, yard.fleet.car, yard.clearance))
-  claim result.avoids(traffic.fouling_zones(laid, line, yard.fleet.locomotive, yard.clearance))
+  claim result.avoids(traffic.fouling_zones(laid, line, yard.fleet.car, yard.clearance, allowed))
+  claim result.avoids(
+    traffic.fouling_zones(laid, line, yard.fleet.locomotive, yard.clearance, allowed)
+  )
 
   vehicles = yard.fleet
-  zones = traffic.fouling_zones(laid, line, vehicles.car, yard.clearance)
-    + traffic.fouling_zones(laid, line, vehicles.locomotive, yard.clearance)
+  zones = traffic.fouling_zones(laid, line, vehicles.car, yard.clearance, allowed)
+    + traffic.fouling_zones(laid, line, vehicles.locomotive, yard.clearance, allowed)
   train = yard.trains.get(laid.lines[line].name)
-  Siding(line, laid.lines[line].chain, room, zones, vehicles, locomotives, train)
+  Siding(line, laid.lines[line].chain, room, zones, allowed, vehicles, locomotives, train)
 }
 
 // A train stops short of where the rails end, on its own line or beyond a switch.
@@ -158,6 +173,7 @@ fn Siding.new(
   chain: Chain,
   room: Span,
   zones: [Zone],
+  allowed: [Size],
   vehicles: Fleet,
   locomotives: Count,
   train: Train?,
@@ -165,13 +181,13 @@ fn Siding.new(
   claim result.line == line and result.locomotives == locomotives
   claim result.is_measured_for(vehicles) and result.judges(train, vehicles)
 
-  // No foul that was found is left out.
-  claim result.limits
-    == limits.stopping_limits(room, zones.map(zone => zone.foul), vehicles.car.length)
+  // No foul that was found is left out, unless it's of a line that may be blocked.
+  claim result.limits == limits.stopping_limits(room, fouls_of(zones, none), vehicles.car.length)
 
   fouls = zones.map(zone => zone.foul)
   stretches = limits.clear_stretches(room, fouls, vehicles.car.length)
-  found = limits.stopping_limits(room, fouls, vehicles.car.length)
+  found = limits.stopping_limits(room, fouls_of(zones, none), vehicles.car.length)
+  tracks = allowed.map(other => Blockable { line: other, fouls: fouls_of(zones, other) })
   Siding {
     line,
     locomotives,
@@ -182,15 +198,20 @@ fn Siding.new(
     } else {
       none
     },
-    standing: train.map(listed => trains.stand(listed, vehicles, found)),
+    standing: train.map(listed => trains.stand(listed, vehicles, found, tracks)),
     before_start: conflict_before(found, zones, chain),
     after_end: conflict_after(found, zones, chain),
   }
 }
 
+fn fouls_of(zones: [Zone], allowed: Size?) -> List<Foul> {
+  zones.filter(zone => zone.allowed == allowed).map(zone => zone.foul)
+}
+
 fn conflict_before(found: Span?, zones: [Zone], chain: Chain) -> Conflict? {
   span = try found
-  zone = try zones.first_where(zone => span.start == zone.foul.limit_after())
+  zone =
+    try zones.first_where(zone => zone.allowed is none and span.start == zone.foul.limit_after())
   zone.conflict_at(chain, zone.foul.last)
 }
 
@@ -198,7 +219,9 @@ fn conflict_before(found: Span?, zones: [Zone], chain: Chain) -> Conflict? {
 fn conflict_after(found: Span?, zones: [Zone], chain: Chain) -> Conflict? {
   span = try found
   zone = try zones.first_where(
-    zone => zone.foul.last >= span.start and span.end == zone.foul.limit_before(span.start)
+    zone => zone.allowed is none
+      and zone.foul.last >= span.start
+      and span.end == zone.foul.limit_before(span.start)
   )
   zone.conflict_at(chain, max(zone.foul.first, span.start))
 }

@@ -1,4 +1,4 @@
-import ./samples { passing_loop, yard_of }
+import ./samples { passing_loop, with_spur, yard_of }
 
 fn only_siding(tracks: Str) -> Siding { Survey(yard_of(tracks)).sidings[0] }
 
@@ -100,4 +100,31 @@ test "the end margin is kept from a buffer that's just behind the siding's switc
     """)
   yard.end_margin = 60
   expect Survey(yard).sidings[0].limits?.start == 50
+}
+
+test "a siding that may block its spur has limits across the switch, and the spur keeps its own" {
+  [long, branch] =
+    Survey(yard_of("{with_spur}\nallow Long to block Spur")).sidings else panic("there are two")
+  expect long.limits == Span { start: 3, end: 514.4 } and long.capacity == 46
+  expect branch.limits == Survey(yard_of(with_spur)).sidings[1].limits
+}
+
+test "a branch that an allowed track fails to reach still sets the limits" {
+  broken = passing_loop.replace("adjustable", "330").replace("track Main", "siding Main")
+  tracks = broken.replace("heading 0", "heading 0 locomotives 0")
+  siding = only_siding("{tracks}\nallow Main to block Loop")
+  expect siding.limits?.start == 3 and siding.after_end?.line == 2
+}
+
+test "a train that fits names what it blocks, which isn't a fault, and one that doesn't names nothing" {
+  (consist, blocks, has_fault): (Str, List<Size>, Bool) = each(
+    ("cars 10 at 3", [], false),
+    ("cars 46", [1], false),
+    ("cars 46 at 10", [], true),
+    ("cars 47", [], true),
+  )
+  surveyed = Survey(
+    yard_of("{with_spur}\nallow Long to block Spur\ntrain Ore on Long locomotives 0 {consist}")
+  )
+  expect surveyed.sidings[0].standing?.blocks == blocks and surveyed.has_fault() == has_fault
 }

@@ -1,4 +1,5 @@
 // Stands a train on its siding, and judges whether it fits.
+import ./blocking { Blockable }
 import ./fleet { Count, Fleet, coupled_length }
 import ./units { Meters, Span }
 
@@ -17,12 +18,13 @@ pub type Standing {
   pub readonly train: Train,
   pub readonly span: Span,
   pub readonly verdict: Verdict,
+  pub readonly blocks: List<Size>,  // the lines that it blocks, if it fits
 }
 
 pub fn Standing.fits(self) -> Bool { @verdict is :fits(_) }
 
 // A train with no position of its own is drawn up to the far limit.
-pub fn stand(train: Train, vehicles: Fleet, limits: Span?) -> Standing {
+pub fn stand(train: Train, vehicles: Fleet, limits: Span?, tracks: [Blockable]) -> Standing {
   spec whole = coupled_length(vehicles, train.locomotives, train.cars)
   claim result.train == train
   claim result.span.end - result.span.start == whole
@@ -56,7 +58,9 @@ pub fn stand(train: Train, vehicles: Fleet, limits: Span?) -> Standing {
   length = vehicles.locomotive.length * train.locomotives + vehicles.car.length * train.cars
   start = train.at else limits.map(span => span.end - length) else 0
   occupied = Span { start, end: start + length }
-  Standing { train, span: occupied, verdict: judge(occupied, limits) }
+  verdict = judge(occupied, limits)
+  blocks = if verdict is :fits(_) { blocking.blocked_lines(occupied, tracks) } else { [] }
+  Standing { train, span: occupied, verdict, blocks }
 }
 
 fn judge(occupied: Span, limits: Span?) -> Verdict {

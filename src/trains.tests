@@ -7,7 +7,7 @@ const ore = Fleet {
 
 // The train is 154 m long.
 fn verdict(at: Meters?, limits: Span?) -> Verdict {
-  stand(Train { name: "Ore", locomotives: 2, cars: 10, at }, ore, limits).verdict
+  stand(Train { name: "Ore", locomotives: 2, cars: 10, at }, ore, limits, []).verdict
 }
 
 test "a train may touch both limits, but not pass one by a millimeter" {

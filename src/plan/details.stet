@@ -37,7 +37,7 @@ pub fn of_siding(survey: Survey, scene: Scene, siding: Siding) -> Band {
   var note = "{figure(usable)} m usable, of {figure(line.length())} m of rails"
   if line.end is :gap(gap) { note.add(", which don't meet switch {gap.switch_name}") }
   var parts = heading("{line.name}: {report.describe_capacity(siding)}", "", note)
-  parts.append(strip_diagram(siding, line, survey.yard.fleet.locomotive.length))
+  parts.append(strip_diagram(survey, siding))
   if siding.limits is some(limits) {
     for (corner, limit, conflict, facing) in [
       (first_window, limits.start, siding.before_start, 0.0),
@@ -114,8 +114,8 @@ fn Strip.stroke(self, span: Span, class: Str) -> Html {
   "<g stroke-width='12'>{line}</g>"
 }
 
-fn strip_diagram(siding: Siding, line: Line, locomotive_length: Meters) -> List<Html> {
-  rails = Span { start: 0, end: line.length() }
+fn strip_diagram(survey: Survey, siding: Siding) -> List<Html> {
+  rails = Span { start: 0, end: survey.layout.lines[siding.line].length() }
   train = siding.standing?.span else rails
 
   // Even rails of no length need a scale.
@@ -125,7 +125,7 @@ fn strip_diagram(siding: Siding, line: Line, locomotive_length: Meters) -> List<
 
   var parts: List<Html> = [strip.stroke(rails, "no-standing")]
   for (span, class) in clear_parts(siding) { parts.push(strip.stroke(span, class)) }
-  if siding.standing is some(standing) { parts.append(strip.train(standing, locomotive_length)) }
+  if siding.standing is some(standing) { parts.append(strip.train(survey, standing)) }
   limits = siding.limits else return parts
   for (limit, facing) in [(limits.start, 0.0), (limits.end, pi)] {
     parts.push(
@@ -141,13 +141,14 @@ fn strip_diagram(siding: Siding, line: Line, locomotive_length: Meters) -> List<
   parts
 }
 
-fn Strip.train(self, standing: Standing, locomotive_length: Meters) -> List<Html> {
+fn Strip.train(self, survey: Survey, standing: Standing) -> List<Html> {
+  locomotive_length = survey.yard.fleet.locomotive.length
   train = standing.train
   front = @locate(standing.span.start, strip_y - 24.0)
   coupling = @locate(standing.span.start + locomotive_length * train.locomotives, front.y)
   rear = @locate(standing.span.end, front.y)
   consist = report.describe_consist(train.locomotives, train.cars)
-  verdict = "Train {train.name} ({consist}) {report.describe_verdict(standing)}"
+  verdict = "Train {train.name} ({consist}) {report.describe_verdict(standing, survey.layout)}"
   [
     box(front, vec2(coupling.x - front.x, 12.0), "locomotive"),
     box(coupling, vec2(rear.x - coupling.x, 12.0), "car"),
