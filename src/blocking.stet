@@ -22,3 +22,22 @@ pub fn blocked_lines(occupied: Span, tracks: [Blockable]) -> List<Size> {
   span = widened(occupied)
   tracks.filter(track => track.is_fouled_within(span)).map(track => track.line)
 }
+
+// Returns where a train's far end stands: at the furthest mark where it blocks the fewest lines.
+pub fn best_end(length: Meters, limits: Span, tracks: [Blockable]) -> Meters {
+  // A train that moves on only blocks more once it reaches a foul, so it stops just short of one.
+  var ends: List<Meters> = [limits.end]
+  for track in tracks {
+    for foul in track.fouls {
+      end = foul.limit_before(foul.first)
+      if limits.covers(Span { start: end - length, end }) { ends.push(end) }
+    }
+  }
+
+  ends.min_by(end => (blocked_count(length, end, tracks), -end)) else panic("the far limit is one")
+}
+
+fn blocked_count(length: Meters, end: Meters, tracks: [Blockable]) -> Int {
+  span = widened(Span { start: end - length, end })
+  tracks.count(track => track.is_fouled_within(span))
+}

@@ -13,3 +13,14 @@ test "a train that's shorter than a locomotive doesn't block what only a locomot
   expect blocked_lines(Span { start: 120, end: 141.9 }, tracks).is_empty()
   expect blocked_lines(Span { start: 120, end: 142 }, tracks) == [7]
 }
+
+test "a train stops short of a foul if it can, and otherwise goes as far as it can" {
+  (length, end): (Meters, Meters) =
+    each((39.9, 200), (39.901, 110.9), (110.9, 110.9), (110.901, 200))
+  expect best_end(length, Span { start: 0, end: 200 }, [blockable(7, 100, 160)]) == end
+}
+
+test "a track that's fouled twice counts once" {
+  twice = Blockable { line: 7, fouls: blockable(7, 150, 160).fouls + blockable(7, 180, 189).fouls }
+  expect best_end(100, Span { start: 0, end: 200 }, [blockable(8, 70, 80), twice]) == 200
+}

@@ -23,7 +23,8 @@ pub type Standing {
 
 pub fn Standing.fits(self) -> Bool { @verdict is :fits(_) }
 
-// A train with no position of its own is drawn up to the far limit.
+// A train with no position of its own stands where it blocks the fewest of the tracks. If it's too
+// long, it's drawn up to the far limit.
 pub fn stand(train: Train, vehicles: Fleet, limits: Span?, tracks: [Blockable]) -> Standing {
   spec whole = coupled_length(vehicles, train.locomotives, train.cars)
   claim result.train == train
@@ -38,7 +39,9 @@ pub fn stand(train: Train, vehicles: Fleet, limits: Span?, tracks: [Blockable]) 
       == (vehicles.capacity(span.length(), train.locomotives) is some(cars) and train.cars <= cars)
   }
 
-  claim if train.at is none and limits is some(span) { result.span.end == span.end }
+  claim if train.at is none and limits is some(span) and (tracks.is_empty() or not result.fits()) {
+    result.span.end == span.end
+  }
 
   // The verdict gives the true reason, and the true amount.
   claim match result.verdict {
@@ -56,7 +59,7 @@ pub fn stand(train: Train, vehicles: Fleet, limits: Span?, tracks: [Blockable]) 
   }
 
   length = vehicles.locomotive.length * train.locomotives + vehicles.car.length * train.cars
-  start = train.at else limits.map(span => span.end - length) else 0
+  start = train.at else limits.map(span => blocking.best_end(length, span, tracks) - length) else 0
   occupied = Span { start, end: start + length }
   verdict = judge(occupied, limits)
   blocks = if verdict is :fits(_) { blocking.blocked_lines(occupied, tracks) } else { [] }
