@@ -41,3 +41,14 @@ fn blocked_count(length: Meters, end: Meters, tracks: [Blockable]) -> Int {
   span = widened(Span { start: end - length, end })
   tracks.count(track => track.is_fouled_within(span))
 }
+
+// Returns the stretches that are between the limits, from the start. One that's inside another is
+// left out.
+pub fn stretches_between(limits: Span, stretches: [Span]) -> List<Span> {
+  var found = List<Span>()
+  for span in stretches.sorted_by(span => (span.start, -span.end)) {
+    if limits.covers(span) and not found.any(kept => kept.covers(span)) { found.push(span) }
+  }
+
+  found
+}

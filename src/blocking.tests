@@ -24,3 +24,11 @@ test "a track that's fouled twice counts once" {
   twice = Blockable { line: 7, fouls: blockable(7, 150, 160).fouls + blockable(7, 180, 189).fouls }
   expect best_end(100, Span { start: 0, end: 200 }, [blockable(8, 70, 80), twice]) == 200
 }
+
+fn spans(ends: [(Meters, Meters)]) -> List<Span> { ends.map(((start, end)) => Span { start, end }) }
+
+test "stretches are listed once each, from the start, and may overlap" {
+  given = spans([(150, 200), (0, 30), (100, 160), (50, 70), (50, 80), (100, 160), (190, 250)])
+  expect stretches_between(Span { start: 50, end: 200 }, given)
+    == spans([(50, 80), (100, 160), (150, 200)])
+}

@@ -108,6 +108,32 @@ test "a verdict names the tracks that are blocked, in the order that they're lis
   })
 }
 
+test "a siding that blocks something wherever it's used gets one row that says so" with scenarios {
+  yard = """
+    {settings}
+    track Main at 0 0 heading 0
+      straight 100
+    siding Beside at 0 3 heading 0 locomotives 1
+      straight 100
+    siding Tiny at 0 50 heading 0 locomotives 0
+      straight 16
+    siding Short at 0 100 heading 0 locomotives 2
+      straight 40
+    allow Short to block Main
+    allow Tiny to block Main
+    allow Beside to block Main
+    """
+  with_tool(() => {
+    expect run_command("-", input: yard).stdout.ends_with("""
+      Siding  Blocking nothing  Usable  Capacity
+      Beside              none       -  0 cars (nowhere to stand clear)
+      Tiny                none       -  0 cars (nowhere to stand clear)
+      Short          3 to 37 m    34 m  0 cars (no room for 2 locomotives)
+
+      """)
+  })
+}
+
 test "the examples" with scenarios {
   with_tool(() => {
     expect run_command("-", input: mulga_flat).stdout.contains("""

@@ -8,6 +8,7 @@ import ./units { Span, figure, to_meters }
 pub fn write(survey: Survey) -> Text {
   var sections: List<Text> = ["{survey.yard.title}\n", track_table(survey.layout)]
   if not survey.sidings.is_empty() { sections.push(siding_table(survey)) }
+  if not survey.yard.permits.is_empty() { sections.push(blocking_table(survey)) }
   if not survey.yard.trains.is_empty() { sections.push(train_table(survey)) }
   gaps = survey.layout.lines.filter_map(line => gap_line(line))
   if not gaps.is_empty() { sections.push(gaps.join("")) }
@@ -36,24 +37,45 @@ fn describe_end(line: Line) -> Text {
 fn siding_table(survey: Survey) -> Text {
   var rows: List<List<Text>> = [["Siding", "Stopping limits", "Usable", "Capacity"]]
   for siding in survey.sidings {
-    rows.push([
-      survey.layout.lines[siding.line].name,
-      siding.limits.map(limits => describe_span(limits)) else "none",
-      siding.limits.map(limits => "{figure(limits.length())} m") else "-",
-      describe_capacity(siding),
-    ])
+    rows.push(stretch_row(survey, siding, siding.limits, siding.capacity))
   }
 
   unicode.format_table(rows, [:left, :right, :right])
 }
 
+fn blocking_table(survey: Survey) -> Text {
+  var rows: List<List<Text>> = [["Siding", "Blocking nothing", "Usable", "Capacity"]]
+  for siding in survey.sidings {
+    if siding.may_block.is_empty() { continue }
+    if siding.blocking_nothing.is_empty() { rows.push(stretch_row(survey, siding, none, none)) }
+    for stretch in siding.blocking_nothing {
+      rows.push(stretch_row(survey, siding, stretch.span, stretch.capacity))
+    }
+  }
+
+  unicode.format_table(rows, [:left, :right, :right])
+}
+
+fn stretch_row(survey: Survey, siding: Siding, stretch: Span?, capacity: Int?) -> List<Text> {
+  [
+    survey.layout.lines[siding.line].name,
+    stretch.map(span => describe_span(span)) else "none",
+    stretch.map(span => "{figure(span.length())} m") else "-",
+    describe_room(stretch, capacity, siding.locomotives),
+  ]
+}
+
 pub fn describe_span(span: Span) -> Text { "{figure(span.start)} to {figure(span.end)} m" }
 
 pub fn describe_capacity(siding: Siding) -> Text {
-  if siding.limits is none { return "0 cars (nowhere to stand clear)" }
-  cars = siding.capacity
-    else return "0 cars (no room for {siding.locomotives.with_noun("locomotive", "locomotives")})"
-  describe_consist(siding.locomotives, cars)
+  describe_room(siding.limits, siding.capacity, siding.locomotives)
+}
+
+fn describe_room(stretch: Span?, capacity: Int?, locomotives: Int) -> Text {
+  if stretch is none { return "0 cars (nowhere to stand clear)" }
+  cars =
+    capacity else return "0 cars (no room for {locomotives.with_noun("locomotive", "locomotives")})"
+  describe_consist(locomotives, cars)
 }
 
 pub fn describe_consist(locomotives: Int, cars: Int) -> Text {

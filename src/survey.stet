@@ -15,16 +15,22 @@ pub data Survey { yard: Yard, layout: Layout, sidings: List<Siding> }
 pub data Siding {
   line: Size,
   locomotives: Count,
-  // those that block nothing, and at whose start no vehicle would foul
-  clear_stretches: List<Span>,
-  limits: Span?,   // none if there's nowhere for a car to stand
-  capacity: Int?,  // none if there's no room for the locomotives
+  clear_stretches: List<Span>,  // of every track, and at whose start no vehicle would foul
+  limits: Span?,                // none if there's nowhere for a car to stand
+  capacity: Int?,               // none if there's no room for the locomotives
   standing: Standing?,
+
+  // Both of these are empty unless the siding has an allow line.
+  may_block: List<Blockable>,
+  blocking_nothing: List<Stretch>,
 
   // What would happen just beyond each limit. It's none where the end of the rails sets the limit.
   before_start: Conflict?,
   after_end: Conflict?,
 }
+
+// The capacity is none if there's no room for the siding's locomotives.
+pub data Stretch { span: Span, capacity: Int? }
 
 // Whether the capacity is the most whole cars that fit, with the locomotives, between the very
 // limits that are shown.
@@ -185,13 +191,21 @@ fn Siding.new(
   claim result.limits == limits.stopping_limits(room, fouls_of(zones, none), vehicles.car.length)
 
   fouls = zones.map(zone => zone.foul)
-  stretches = limits.clear_stretches(room, fouls, vehicles.car.length)
+  clear = limits.clear_stretches(room, fouls, vehicles.car.length)
+    .filter(span => not fouls.any(foul => foul.includes(span.start)))
   found = limits.stopping_limits(room, fouls_of(zones, none), vehicles.car.length)
   tracks = allowed.map(other => Blockable { line: other, fouls: fouls_of(zones, other) })
+  var unblocking = List<Span>()
+  if not allowed.is_empty()
+      and found is some(span)
+      and limits.stopping_limits(room, fouls, vehicles.car.length) is some(without_allow) {
+    unblocking = blocking.stretches_between(span, clear + [without_allow])
+  }
+
   Siding {
     line,
     locomotives,
-    clear_stretches: stretches.filter(span => not fouls.any(foul => foul.includes(span.start))),
+    clear_stretches: clear,
     limits: found,
     capacity: if found is some(span) {
       vehicles.capacity(span.length(), locomotives)
@@ -199,6 +213,11 @@ fn Siding.new(
       none
     },
     standing: train.map(listed => trains.stand(listed, vehicles, found, tracks)),
+    may_block: tracks,
+    blocking_nothing: unblocking.map(span => Stretch {
+      span,
+      capacity: vehicles.capacity(span.length(), locomotives),
+    }),
     before_start: conflict_before(found, zones, chain),
     after_end: conflict_after(found, zones, chain),
   }
