@@ -196,3 +196,315 @@ test "a reader that goes away ends the tool with 141" with scenarios {
     expect process.wait_for_exit(1m) == 141
   })
 }
+
+const iron_ore = """
+  clearance 0.6
+  end-margin 5
+  car length 10.9 width 3.3 bogies 7
+  locomotive length 22.6 width 3.1 bogies 14.2
+  """
+
+fn expect_outcome(yard: Str, expected: CommandResult) {
+  with_tool(() => {
+    write_file("a.yard", "{iron_ore}\n{yard}")
+    expect run_command("a.yard") == expected
+  })
+}
+
+test "a long train stands across a spur's switch" with scenarios {
+  yard = """
+    yard Gidgee passing loop
+    track Main at 0 0 heading 0
+      straight 100
+      switch W facing left radius 300 angle 8
+      straight 2950
+      switch E trailing left radius 300 angle 8
+      straight 100
+    siding Loop from W locomotives 3
+      curve right radius 300 angle 8
+      straight 1200
+      switch S facing left radius 190 angle 10
+      straight adjustable
+      curve right radius 300 angle 8
+      join E
+    siding Spur from S locomotives 0
+      curve right radius 190 angle 10
+      straight 150
+      buffer
+    allow Loop to block Spur
+    train Ore on Loop locomotives 3 cars 240
+    train Defects on Spur locomotives 0 cars 6
+    """
+  stdout = """
+    Gidgee passing loop
+
+    Track       Rails  Adjustable straight  End
+    Main   3233.912 m                    -  open
+    Loop   3034.456 m           1633.659 m  closed
+    Spur    216.323 m                    -  buffer stop
+
+    Siding   Stopping limits    Usable  Capacity
+    Loop    49.4 to 2985.1 m  2935.7 m  263 cars + 3 locomotives
+    Spur     39.3 to 211.3 m     172 m  15 cars
+
+    Siding    Blocking nothing    Usable  Capacity
+    Loop      49.4 to 1264.7 m  1215.3 m  105 cars + 3 locomotives
+    Loop    1323.6 to 2985.1 m  1661.5 m  146 cars + 3 locomotives
+
+    Train    Siding  Consist                           Stands at  Verdict
+    Ore      Loop    240 cars + 3 locomotives  301.3 to 2985.1 m  fits, with 251.9 m to spare; blocks Spur
+    Defects  Spur    6 cars                     145.9 to 211.3 m  fits, with 106.6 m to spare
+
+    """
+  expect_outcome(yard, CommandResult { stdout })
+}
+
+const two_roads = """
+  siding North at 0 100 heading 0 locomotives 1
+    straight 400.05
+    switch N facing left radius 210 angle 10
+    straight 200
+    buffer
+  siding Fuel from N locomotives 0
+    curve right radius 210 angle 10
+    straight 150
+    buffer
+  siding South at 0 0 heading 0 locomotives 1
+    straight 400.05
+    switch S facing left radius 210 angle 10
+    straight 200
+    buffer
+  siding Sand from S locomotives 0
+    curve right radius 210 angle 10
+    straight 150
+    buffer
+  allow North to block Fuel
+  allow South to block Sand
+  """
+
+const two_roads_tables = """
+  Yard
+
+  Track      Rails  Adjustable straight  End
+  North  636.795 m                    -  buffer stop
+  Fuel   223.304 m                    -  buffer stop
+  South  636.795 m                    -  buffer stop
+  Sand   223.304 m                    -  buffer stop
+
+  Siding  Stopping limits   Usable  Capacity
+  North      5 to 631.7 m  626.7 m  55 cars + 1 locomotive
+  Fuel    40.7 to 218.3 m  177.6 m  16 cars
+  South      5 to 631.7 m  626.7 m  55 cars + 1 locomotive
+  Sand    40.7 to 218.3 m  177.6 m  16 cars
+
+  Siding  Blocking nothing   Usable  Capacity
+  North         5 to 381 m    376 m  32 cars + 1 locomotive
+  North   441.2 to 631.7 m  190.5 m  15 cars + 1 locomotive
+  South         5 to 381 m    376 m  32 cars + 1 locomotive
+  South   441.2 to 631.7 m  190.5 m  15 cars + 1 locomotive
+
+  """
+
+test "a train stands as far along as it can without blocking" with scenarios {
+  yard = """
+    {two_roads}
+    train Long on North locomotives 1 cars 20
+    train Short on South locomotives 1 cars 10
+    """
+  stdout = """
+    {two_roads_tables}
+    Train  Siding  Consist                        Stands at  Verdict
+    Long   North   20 cars + 1 locomotive    140.4 to 381 m  fits, with 386.1 m to spare
+    Short  South   10 cars + 1 locomotive  500.1 to 631.7 m  fits, with 495.1 m to spare
+
+    """
+  expect_outcome(yard, CommandResult { stdout })
+}
+
+test "a millimeter past a mark is enough to block" with scenarios {
+  yard = """
+    {two_roads}
+    train Clear on North locomotives 1 cars 10 at 441.2
+    train Over on South locomotives 1 cars 10 at 441.199
+    """
+  stdout = """
+    {two_roads_tables}
+    Train  Siding  Consist                            Stands at  Verdict
+    Clear  North   10 cars + 1 locomotive      441.2 to 572.8 m  fits, with 495.1 m to spare
+    Over   South   10 cars + 1 locomotive  441.199 to 572.799 m  fits, with 495.1 m to spare; blocks Sand
+
+    """
+  expect_outcome(yard, CommandResult { stdout })
+}
+
+test "a train that has to block takes the place where it blocks the fewest" with scenarios {
+  yard = """
+    siding North at 0 100 heading 0 locomotives 1
+      straight 200.05
+      switch N1 facing left radius 210 angle 10
+      straight 200.05
+      switch N2 facing left radius 210 angle 10
+      straight 60
+      buffer
+    siding Fuel from N1 locomotives 0
+      curve right radius 210 angle 10
+      straight 80
+      buffer
+    siding Sand from N2 locomotives 0
+      curve right radius 210 angle 10
+      straight 80
+      buffer
+    siding South at 0 0 heading 0 locomotives 1
+      straight 200.05
+      switch S1 facing left radius 210 angle 10
+      straight 200.05
+      switch S2 facing left radius 210 angle 10
+      straight 60
+      buffer
+    siding Wash from S1 locomotives 0
+      curve right radius 210 angle 10
+      straight 80
+      buffer
+    siding Repair from S2 locomotives 0
+      curve right radius 210 angle 10
+      straight 80
+      buffer
+    allow North to block Fuel
+    allow North to block Sand
+    allow South to block Repair
+    allow South to block Wash
+    train Mid on North locomotives 1 cars 27
+    train Full on South locomotives 1 cars 44
+    """
+  stdout = """
+    Yard
+
+    Track       Rails  Adjustable straight  End
+    North   533.590 m                    -  buffer stop
+    Fuel    153.304 m                    -  buffer stop
+    Sand    153.304 m                    -  buffer stop
+    South   533.590 m                    -  buffer stop
+    Wash    153.304 m                    -  buffer stop
+    Repair  153.304 m                    -  buffer stop
+
+    Siding  Stopping limits   Usable  Capacity
+    North      5 to 528.5 m  523.5 m  45 cars + 1 locomotive
+    Fuel    40.7 to 148.3 m  107.6 m  9 cars
+    Sand    40.7 to 148.3 m  107.6 m  9 cars
+    South      5 to 528.5 m  523.5 m  45 cars + 1 locomotive
+    Wash    40.7 to 148.3 m  107.6 m  9 cars
+    Repair  40.7 to 148.3 m  107.6 m  9 cars
+
+    Siding  Blocking nothing   Usable  Capacity
+    North         5 to 181 m    176 m  14 cars + 1 locomotive
+    North   241.2 to 417.8 m  176.6 m  14 cars + 1 locomotive
+    North     478 to 528.5 m   50.5 m  2 cars + 1 locomotive
+    South         5 to 181 m    176 m  14 cars + 1 locomotive
+    South   241.2 to 417.8 m  176.6 m  14 cars + 1 locomotive
+    South     478 to 528.5 m   50.5 m  2 cars + 1 locomotive
+
+    Train  Siding  Consist                        Stands at  Verdict
+    Mid    North   27 cars + 1 locomotive  100.9 to 417.8 m  fits, with 206.6 m to spare; blocks Fuel
+    Full   South   44 cars + 1 locomotive   26.3 to 528.5 m  fits, with 21.3 m to spare; blocks Wash, Repair
+
+    """
+  expect_outcome(yard, CommandResult { stdout })
+}
+
+test "a track that branches from an allowed one still sets a limit" with scenarios {
+  yard = """
+    siding Road at 0 0 heading 0 locomotives 1
+      straight 100.05
+      switch A facing left radius 210 angle 10
+      straight 260
+      buffer
+    track Lead from A
+      straight 40
+      switch B facing right radius 210 angle 10
+      straight 30
+    siding Wash from B locomotives 0
+      curve right radius 210 angle 30
+      straight 150
+      buffer
+    allow Road to block Lead
+    train Ore on Road locomotives 1 cars 30
+    """
+  stdout = """
+    Yard
+
+    Track      Rails  Adjustable straight  End
+    Road   396.795 m                    -  buffer stop
+    Lead   143.397 m                    -  open
+    Wash   296.608 m                    -  buffer stop
+
+    Siding   Stopping limits   Usable  Capacity
+    Road        5 to 274.1 m  269.1 m  22 cars + 1 locomotive
+    Wash    122.1 to 291.6 m  169.5 m  15 cars
+
+    Siding  Blocking nothing   Usable  Capacity
+    Road           5 to 81 m     76 m  4 cars + 1 locomotive
+    Road      141 to 274.1 m  133.1 m  10 cars + 1 locomotive
+
+    Train  Siding  Consist                        Stands at  Verdict
+    Ore    Road    30 cars + 1 locomotive  -75.5 to 274.1 m  DOES NOT FIT: 80.5 m too long
+
+    """
+  expect_outcome(yard, CommandResult { exit_code: 1, stdout })
+}
+
+test "a spur that may block its main line still keeps the end margin" with scenarios {
+  yard = """
+    track Main at 0 0 heading 0
+      straight 2
+      switch W facing left radius 210 angle 10
+      straight 300
+    siding Spur from W locomotives 1
+      curve right radius 210 angle 10
+      straight 150
+      buffer
+    allow Spur to block Main
+    train Ore on Spur locomotives 1 cars 16
+    """
+  stdout = """
+    Yard
+
+    Track      Rails  Adjustable straight  End
+    Main   338.745 m                    -  open
+    Spur   223.304 m                    -  buffer stop
+
+    Siding  Stopping limits   Usable  Capacity
+    Spur       3 to 218.3 m  215.3 m  17 cars + 1 locomotive
+
+    Siding  Blocking nothing   Usable  Capacity
+    Spur     40.7 to 218.3 m  177.6 m  14 cars + 1 locomotive
+
+    Train  Siding  Consist                       Stands at  Verdict
+    Ore    Spur    16 cars + 1 locomotive  21.3 to 218.3 m  fits, with 18.3 m to spare; blocks Main
+
+    """
+  expect_outcome(yard, CommandResult { stdout })
+}
+
+test "an allow line that can't be used is refused by its number" with scenarios {
+  road = """
+    siding Road at 0 0 heading 0 locomotives 1
+      straight 100
+      switch A facing left radius 210 angle 10
+      straight 200
+      buffer
+    """
+  fuel = """
+    siding Fuel from A locomotives 0
+      curve right radius 210 angle 10
+      straight 150
+      buffer
+    """
+  (yard, message): (Text, Str) = each(
+    (
+      "{road}\n{fuel}\nallow Road to block Fuel\nallow Fuel to block Road",
+      "15: Road is allowed to block Fuel, and two sidings can't block each other",
+    ),
+    ("{road}\nallow Road to block Fuel\n{fuel}", "10: no track named Fuel is listed above"),
+  )
+  expect_outcome(yard, refusal("a.yard:{message}"))
+}
