@@ -15,7 +15,7 @@ pub data Survey { yard: Yard, layout: Layout, sidings: List<Siding> }
 pub data Siding {
   line: Size,
   locomotives: Count,
-  clear_stretches: List<Span>,  // of every track, and at whose start no vehicle would foul
+  clear_stretches: List<Span>,  // those that block nothing, and don't begin inside a foul
   limits: Span?,                // none if there's nowhere for a car to stand
   capacity: Int?,               // none if there's no room for the locomotives
   standing: Standing?,

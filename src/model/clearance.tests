@@ -100,7 +100,7 @@ fn ways_from(roads: [Road], place: Place, wanted: F64 = 30.0) -> List<Way> {
 }
 
 // A vehicle whose middle runs from `first` to `last`. Its road starts `offset` along the rails.
-data Run { road: Size, rails: List<Rail>, offset: F64, vehicle: Vehicle, first: F64, last: F64 }
+pub data Run { road: Size, rails: List<Rail>, offset: F64, vehicle: Vehicle, first: F64, last: F64 }
 
 // A vehicle is on a road while either bogie is.
 fn runs_over(roads: [Road], index: Size, vehicle: Vehicle) -> List<Run> {
@@ -125,9 +125,9 @@ fn runs_over(roads: [Road], index: Size, vehicle: Vehicle) -> List<Run> {
   runs
 }
 
-data Model { yard: Yard, roads: List<Road>, runs: List<Run> }
+pub data Model { yard: Yard, roads: List<Road>, runs: List<Run> }
 
-fn Model.new(yard: Yard) -> Model {
+pub fn Model.new(yard: Yard) -> Model {
   roads = lay_roads(yard)
   var runs = List<Run>()
   for index in 0..roads.size {
@@ -136,6 +136,10 @@ fn Model.new(yard: Yard) -> Model {
   }
 
   Model { yard, roads, runs }
+}
+
+pub fn Model.with_traffic_on(self, is_busy: fn(Size) -> Bool) -> Model {
+  Model { ..self, runs: @runs.filter(run => is_busy(run.road)) }
 }
 
 // Returns the least air that's found between a parked vehicle and the traffic, and stops at the
@@ -180,7 +184,7 @@ fn Model.clear_marks(self, road: Size, vehicle: Vehicle, span: Span, needed: F64
   marks
 }
 
-fn Model.is_clear(self, road: Size, span: Span, needed: F64) -> Bool {
+pub fn Model.is_clear(self, road: Size, span: Span, needed: F64) -> Bool {
   [@yard.fleet.car, @yard.fleet.locomotive].all(
     vehicle => @clear_marks(road, vehicle, span, needed).all(is_clear => is_clear)
   )
@@ -223,7 +227,7 @@ fn Model.longest_clear(self, road: Size, needed: F64) -> F64 {
   F64(longest) / 10.0
 }
 
-fn Model.check(self, siding: Siding) {
+pub fn Model.check(self, siding: Siding) {
   road = siding.line
   room = @room(road)
   clearance = F64(@yard.clearance)
@@ -255,7 +259,7 @@ test "vehicles are clear all the way between the limits, and foul just beyond th
   for siding in sidings { model.check(siding) }
 }
 
-fn Model.check_is_longest(self, siding: Siding) {
+pub fn Model.check_is_longest(self, siding: Siding) {
   // Fouls are found to about a centimeter, on the safe side.
   longest = @longest_clear(siding.line, F64(@yard.clearance) + 0.015)
   usable = F64(siding.limits.map(limits => limits.length()) else 0)
@@ -279,7 +283,7 @@ test "a stretch of about one vehicle's length is safe, and is found in full" {
 
 // A limit is at the end of the rails, or else its conflict has a vehicle that's just past it, which
 // fouls the track that's named.
-fn Model.check_reasons(self, siding: Siding) {
+pub fn Model.check_reasons(self, siding: Siding) {
   limits = siding.limits else return
   room = @room(siding.line)
   needed = F64(@yard.clearance) + 0.015
@@ -290,7 +294,7 @@ fn Model.check_reasons(self, siding: Siding) {
     expect reason is not none or limit == furthest
     conflict = reason else continue
     center = Spot { x: conflict.parked.center.x, y: conflict.parked.center.y }
-    named = Model { ..self, runs: @runs.filter(run => run.road == conflict.line) }
+    named = @with_traffic_on(road => road == conflict.line)
     expect conflict.parked.is_closer_than(needed, conflict.passing)
     expect [@yard.fleet.car, @yard.fleet.locomotive].any(vehicle => any centimeters in 0..=10 {
       middle = F64(limit) + inward * (F64(vehicle.length) / 2.0 - F64(centimeters) / 100.0)
