@@ -5,12 +5,7 @@ import ./units { Meters, Span }
 // A line that a siding may block, and the places on the siding that foul it.
 pub data Blockable { line: Size, fouls: List<Foul> }
 
-fn Blockable.is_fouled_within(self, span: Span) -> Bool {
-  @fouls.any(
-    foul => span.start <= foul.last
-      and max(foul.first, span.start) + foul.vehicle_length <= span.end
-  )
-}
+fn Blockable.is_fouled_within(self, span: Span) -> Bool { @fouls.any(foul => foul.is_within(span)) }
 
 // A train is judged by the marks around it, so one that blocks nothing could have limits there.
 fn widened(span: Span) -> Span {
@@ -51,4 +46,31 @@ pub fn stretches_between(limits: Span, stretches: [Span]) -> List<Span> {
   }
 
   found
+}
+
+// Track between the limits that's outside every stretch, and the lines that are blocked there.
+pub data BlockingPart { span: Span, lines: List<Size> }
+
+// The stretches have to be as `stretches_between` returns them.
+pub fn parts_outside(limits: Span, stretches: [Span], tracks: [Blockable]) -> List<BlockingPart> {
+  starts = [limits.start] + stretches.map(span => span.end)
+  ends = stretches.map(span => span.start) + [limits.end]
+  var parts = List<BlockingPart>()
+  for index, start in starts {
+    span = Span { start, end: ends[index] }
+    if span.length() <= 0 { continue }
+    blocked = tracks.filter(
+      track => track.fouls.any(foul => foul.is_within(limits) and touches(foul, span))
+    )
+    parts.push(BlockingPart { span, lines: blocked.map(track => track.line) })
+  }
+
+  parts
+}
+
+// A foul takes up the track between where one stretch has to end and where the next can begin.
+// Those are the other way around if it's shorter than its vehicle.
+fn touches(foul: Foul, span: Span) -> Bool {
+  reached = foul.first + foul.vehicle_length
+  min(reached, foul.last) <= span.end and span.start <= max(reached, foul.last)
 }

@@ -32,3 +32,17 @@ test "stretches are listed once each, from the start, and may overlap" {
   expect stretches_between(Span { start: 50, end: 200 }, given)
     == spans([(50, 80), (100, 160), (150, 200)])
 }
+
+test "each part outside the stretches has the tracks that are blocked there, and no others" {
+  tracks = [
+    blockable(5, 0, 4),
+    blockable(6, 100, 160),
+    blockable(7, 140, 165),
+    blockable(8, 289.5, 295),
+  ]
+  expect parts_outside(Span { start: 0, end: 300 }, spans([(4.1, 110.9), (165.1, 300)]), tracks)
+    == [
+      BlockingPart { span: Span { start: 0, end: 4.1 }, lines: [5] },
+      BlockingPart { span: Span { start: 110.9, end: 165.1 }, lines: [6, 7] },
+    ]
+}

@@ -7,6 +7,11 @@ pub data Foul { first: Meters, last: Meters, vehicle_length: Dimension } where f
 
 pub fn Foul.includes(self, position: Meters) -> Bool { @first <= position <= @last }
 
+// Whether a vehicle that's wholly inside the span can stand where it fouls.
+pub fn Foul.is_within(self, span: Span) -> Bool {
+  span.start <= @last and max(@first, span.start) + @vehicle_length <= span.end
+}
+
 // Limits are marked to a tenth of a meter, and are always rounded toward the safe side.
 const mark_spacing_mm = 100
 

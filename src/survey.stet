@@ -1,5 +1,5 @@
 // Works out all that the report and the plan show.
-import ./blocking { Blockable }
+import ./blocking { Blockable, BlockingPart }
 import ./fleet { Count, Fleet, coupled_length }
 import ./fouling { Conflict, Traffic, Zone }
 import ./geometry { Chain }
@@ -31,6 +31,12 @@ pub data Siding {
 
 // The capacity is none if there's no room for the siding's locomotives.
 pub data Stretch { span: Span, capacity: Int? }
+
+pub fn Siding.blocking_parts(self) -> List<BlockingPart> {
+  span = @limits else return []
+  if @may_block.is_empty() { return [] }
+  blocking.parts_outside(span, @blocking_nothing.map(stretch => stretch.span), @may_block)
+}
 
 // Whether the capacity is the most whole cars that fit, with the locomotives, between the very
 // limits that are shown.

@@ -1,5 +1,6 @@
 // Checks yards that have allow lines against the slow model.
 import random
+import ../blocking { BlockingPart }
 import ../permits { Permits }
 import ../plan/scene { clear_parts }
 import ../survey { Siding, Survey }
@@ -131,6 +132,42 @@ test "no mark lets a train block fewer tracks, and none further along as few" {
       moved = trains.stand(Train { ..standing.train, at }, yard.fleet, limits, siding.may_block)
       expect (standing.blocks.size, at) <= (moved.blocks.size, standing.span.start)
       at -= 0.1
+    }
+  }
+}
+
+test "the rest of the track between the limits is in parts that name what's blocked there" {
+  set_time_limit(120s)
+  yard = any_permitting_yard(each(Shape.all), each(0..8))
+  model = Model(yard)
+  clearance = F64(yard.clearance)
+  reach = max(yard.fleet.car.length, yard.fleet.locomotive.length)
+  for siding in Survey(yard).sidings.filter(siding => not siding.may_block.is_empty()) {
+    limits = siding.limits else continue
+    parts = siding.blocking_parts()
+    var at = limits.start
+    while at < limits.end {
+      step = Span { start: at, end: at + 0.1 }
+      is_free = siding.blocking_nothing.any(stretch => stretch.span.covers(step))
+      expect parts.count(part => part.span.covers(step)) == if is_free { 0 } else { 1 }
+      at = step.end
+    }
+
+    for BlockingPart { span, lines } in parts {
+      expect limits.covers(span) and not lines.is_empty()
+      expect model
+        .with_traffic_on(road => not lines.has(road))
+        .is_clear(siding.line, span, clearance - 0.003)
+      around = Span {
+        start: max(span.start - reach, limits.start),
+        end: min(span.end + reach, limits.end),
+      }
+
+      for named in lines {
+        expect not model
+          .with_traffic_on(road => road == named)
+          .is_clear(siding.line, around, clearance + 0.015)
+      }
     }
   }
 }

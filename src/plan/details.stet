@@ -1,7 +1,10 @@
 // A band for each siding and each gap, with what's too small to see in the overview.
 import markup
 import math { pi }
+import unicode
 import vectors { vec2 }
+import unicode/wrapping
+import ../blocking { BlockingPart }
 import ../fouling { Conflict }
 import ../geometry { Point, Pose }
 import ../layout { Gap, Line }
@@ -16,6 +19,8 @@ import ./shapes { Band, box, gap_marker, label, limit_marker, margin, px, rule, 
 const band_height = 176.0
 const strip_width = 760.0
 const strip_y = 104.0
+const verdict_y = 159.0
+const row_height = 20.0
 const window_size: Point = vec2(350.0, 124.0)
 const first_window: Point = vec2(840.0, 16.0)
 const second_window: Point = vec2(1210.0, 16.0)
@@ -37,7 +42,8 @@ pub fn of_siding(survey: Survey, scene: Scene, siding: Siding) -> Band {
   var note = "{figure(usable)} m usable, of {figure(line.length())} m of rails"
   if line.end is :gap(gap) { note.add(", which don't meet switch {gap.switch_name}") }
   var parts = heading("{line.name}: {report.describe_capacity(siding)}", "", note)
-  parts.append(strip_diagram(survey, siding))
+  diagram = strip_diagram(survey, siding)
+  parts.extend(diagram.parts)
   if siding.limits is some(limits) {
     for (corner, limit, conflict, facing) in [
       (first_window, limits.start, siding.before_start, 0.0),
@@ -51,7 +57,7 @@ pub fn of_siding(survey: Survey, scene: Scene, siding: Siding) -> Band {
     }
   }
 
-  Band { height: band_height, parts }
+  Band { height: diagram.height, parts }
 }
 
 fn reason(survey: Survey, conflict: Conflict?) -> Text {
@@ -109,12 +115,12 @@ fn Strip.locate(self, distance: Meters, y: F64) -> Point {
   vec2(margin + strip_width * F64(distance - @shown.start) / F64(@shown.length()), y)
 }
 
-fn Strip.stroke(self, span: Span, class: Str) -> Html {
-  line = rule(@locate(span.start, strip_y), @locate(span.end, strip_y), class)
+fn Strip.stroke(self, span: Span, class: Str, y: F64 = strip_y) -> Html {
+  line = rule(@locate(span.start, y), @locate(span.end, y), class)
   "<g stroke-width='12'>{line}</g>"
 }
 
-fn strip_diagram(survey: Survey, siding: Siding) -> List<Html> {
+fn strip_diagram(survey: Survey, siding: Siding) -> Band {
   rails = Span { start: 0, end: survey.layout.lines[siding.line].length() }
   train = siding.standing?.span else rails
 
@@ -125,8 +131,27 @@ fn strip_diagram(survey: Survey, siding: Siding) -> List<Html> {
 
   var parts: List<Html> = [strip.stroke(rails, "no-standing")]
   for (span, class) in clear_parts(siding) { parts.push(strip.stroke(span, class)) }
-  if siding.standing is some(standing) { parts.append(strip.train(survey, standing)) }
-  limits = siding.limits else return parts
+  var y = verdict_y
+  if siding.standing is some(standing) {
+    parts.append(strip.train(standing, survey.yard.fleet.locomotive.length))
+    for row in verdict_rows(survey, standing) {
+      parts.push(label(vec2(margin, y), if standing.fits() { "good" } else { "bad" }, row))
+      y += row_height
+    }
+  }
+
+  // Each part that blocks is drawn again below the close-ups, where there's room for its names.
+  y = max(y, verdict_y + row_height)
+  for part in siding.blocking_parts() {
+    parts.extend([strip.stroke(part.span, "blocking"), strip.stroke(part.span, "blocking", y)])
+    for row in part_rows(survey, part) {
+      parts.push(label(strip.locate(part.span.end, y) + vec2(8.0, 4.5), "", row))
+      y += row_height
+    }
+  }
+
+  height = band_height + y - (verdict_y + row_height)
+  limits = siding.limits else return Band { height, parts }
   for (limit, facing) in [(limits.start, 0.0), (limits.end, pi)] {
     parts.push(
       rule(strip.locate(limit, strip_y - 32.0), strip.locate(limit, strip_y + 10.0), "ink")
@@ -138,20 +163,34 @@ fn strip_diagram(survey: Survey, siding: Siding) -> List<Html> {
   middle = strip.locate(limits.start + limits.length().div(2, :down), strip_y + 26.0)
   x = middle.x.clamp(margin + 110.0, margin + strip_width - 110.0)
   parts.push(label(vec2(x, middle.y), "centered", "Stopping limits {report.describe_span(limits)}"))
-  parts
+  Band { height, parts }
 }
 
-fn Strip.train(self, survey: Survey, standing: Standing) -> List<Html> {
-  locomotive_length = survey.yard.fleet.locomotive.length
+fn wrapped(words: Str, max_letters: F64) -> List<Text> {
+  wrapping.at_spaces(words, max_letters, word => F64(unicode.display_width(word)))
+}
+
+// A long list of blocked tracks mustn't run into the close-ups' captions.
+fn verdict_rows(survey: Survey, standing: Standing) -> List<Text> {
+  train = standing.train
+  consist = report.describe_consist(train.locomotives, train.cars)
+  words = "Train {train.name} ({consist}) {report.describe_verdict(standing, survey.layout)}"
+  if standing.blocks.is_empty() { [words] } else { wrapped(words, 110.0) }
+}
+
+fn part_rows(survey: Survey, part: BlockingPart) -> List<Text> {
+  place = report.describe_span(part.span)
+  if part.lines.is_empty() { return [place] }
+  wrapped("{place} {report.describe_blocked(part.lines, survey.layout)}", 90.0)
+}
+
+fn Strip.train(self, standing: Standing, locomotive_length: Meters) -> List<Html> {
   train = standing.train
   front = @locate(standing.span.start, strip_y - 24.0)
   coupling = @locate(standing.span.start + locomotive_length * train.locomotives, front.y)
   rear = @locate(standing.span.end, front.y)
-  consist = report.describe_consist(train.locomotives, train.cars)
-  verdict = "Train {train.name} ({consist}) {report.describe_verdict(standing, survey.layout)}"
   [
     box(front, vec2(coupling.x - front.x, 12.0), "locomotive"),
     box(coupling, vec2(rear.x - coupling.x, 12.0), "car"),
-    label(vec2(margin, 159.0), if standing.fits() { "good" } else { "bad" }, verdict),
   ]
 }

@@ -197,3 +197,75 @@ test "a close-up holds every vehicle that's in view, and none that's far out of 
     }
   }
 }
+
+test "a strip colors the track that blocks, and names what's blocked at each place" {
+  strip = details_of("""
+    siding Long at 0 0 heading 0 locomotives 0
+      straight 300
+    track West at 100 -50 heading 90
+      straight 100
+    track Middle at 200 -50 heading 90
+      straight 100
+    track East at 210 -50 heading 90
+      straight 100
+    allow Long to block East
+    allow Long to block Middle
+    allow Long to block West
+    train Ore on Long locomotives 0 cars 17
+    """)[0]
+
+  // Each part is on the strip, and again beside its words.
+  colored = of_class(strip.marks, "blocking")
+  expect colored.map(mark => extent(strip, mark, 300.0))
+    == [(97.8, 102.2), (97.8, 102.2), (197.8, 212.2), (197.8, 212.2)]
+  expect colored[0].first().y == of_class(strip.marks, "usable")[0].first().y
+  expect of_class(strip.marks, "uncounted").is_empty()
+  expect words_of(strip)[2..6] == [
+    "good: Train Ore (17 cars) fits, with 107 m to spare; blocks West",
+    ": 97.8 to 102.2 m blocks West",
+    ": 197.8 to 212.2 m blocks Middle, East",
+    "centered: Stopping limits 3 to 297 m",
+  ]
+}
+
+test "outside the limits, track that blocks an allowed track isn't drawn as clear" {
+  strip = details_of("""
+    siding Long at 0 0 heading 0 locomotives 0
+      straight 300
+    track West at 50 -50 heading 90
+      straight 100
+    track East at 100 -50 heading 90
+      straight 100
+    allow Long to block West
+    """)[0]
+
+  // A stretch is painted twice if a car's foul and a locomotive's both end at its start.
+  var clear = of_class(strip.marks, "uncounted").map(mark => extent(strip, mark, 300.0))
+  clear.dedup()
+  expect clear == [(3.0, 47.8), (52.2, 97.8)]
+  expect of_class(strip.marks, "blocking").is_empty()
+}
+
+test "long lists of blocked tracks are wrapped, and stay in their band" {
+  names = List.filled_by(30, index => Text("Crossing-{index}"))
+  crossings = List.filled_by(30, index => Text("""
+    track {names[index]} at {100 + index * 6} -50 heading 90
+      straight 100
+    allow Long to block {names[index]}
+    """))
+  [strip, next] = details_of("""
+    siding Long at 0 0 heading 0 locomotives 0
+      straight 300
+    {crossings.join("\n")}
+    siding Next at 0 200 heading 0 locomotives 0
+      straight 300
+    train Ore on Long locomotives 0 cars 26
+    """)
+    else panic("there are two sidings")
+  for class in ["good", ""] {
+    rows = of_class(strip.marks, class).filter(mark => not mark.words.is_blank())
+    expect rows.map(row => row.words).join(" ").ends_with("blocks {names.join(", ")}")
+    expect rows.all(row => row.words.size <= 110 and row.first().y + 5.0 < next.marks[0].first().y)
+    expect every index in 1..rows.size { rows[index].first().y >= rows[index - 1].first().y + 15.0 }
+  }
+}

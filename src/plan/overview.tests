@@ -1,11 +1,13 @@
 // Measures the overview with its own scale bar, and compares it with the slow model's yard.
 import ../fleet { Fleet }
 import ../model/clearance { distance_to_side, outline }
+import ../model/permits { any_permitting_yard }
 import ../model/rails { Road, Spot, lay_roads, spot_at }
 import ../model/yards { Shape, any_yard }
 import ../survey { Siding }
 import ../trains { Train }
 import ../units { Meters, figure, to_meters }
+import ../yard { Yard }
 import ./sheet
 import ./viewer { Mark, of_class, panels }
 
@@ -21,6 +23,10 @@ fn any_plan() -> Plan {
     }
   }
 
+  measured_plan(yard)
+}
+
+fn measured_plan(yard: Yard) -> Plan {
   surveyed = Survey(yard)
   roads = lay_roads(yard)
   var marks = panels(sheet.draw(surveyed))[1].marks
@@ -71,6 +77,19 @@ test "each track is drawn to scale from end to end, and its usable part from lim
   for index, (road, limits) in plan.limited() {
     expect follows(usable[index], road, F64(limits.start), F64(limits.end))
   }
+}
+
+test "each part of a siding that blocks is drawn where it lies" {
+  plan = measured_plan(any_permitting_yard(each(Shape.all), each(0..3)))
+  var drawn = of_class(plan.marks, "blocking").reversed()
+  for siding in plan.survey.sidings {
+    for part in siding.blocking_parts() {
+      mark = drawn.pop() else panic("a part is missing")
+      expect follows(mark, plan.roads[siding.line], F64(part.span.start), F64(part.span.end))
+    }
+  }
+
+  expect drawn.is_empty()
 }
 
 test "each limit has a marker on it, which points into the usable track" {

@@ -98,6 +98,14 @@ pub fn Scene.definitions(self, survey: Survey) -> Html {
     rails.push(@stroke(line.chain.segments, "ink"))
   }
 
+  // These come last, since they lie over the very tracks that they block.
+  for siding in survey.sidings {
+    chain = survey.layout.lines[siding.line].chain
+    for part in siding.blocking_parts() {
+      beds.push(@stroke(chain.part(F64(part.span.start), F64(part.span.end)), "blocking"))
+    }
+  }
+
   """
     <defs><g id="tracks">
     <g class="bed">{beds}</g>

@@ -2,6 +2,7 @@
 import markup
 import vectors { vec2 }
 import ../fleet { Vehicle }
+import ../geometry { Point }
 import ../survey { Survey }
 import ../units { figure }
 import ../yard { Yard }
@@ -12,9 +13,16 @@ import ./shapes { Band, box, gap_marker, label, limit_marker, margin, px, rule, 
 
 const style: Html = embed "style.html"
 
+// Only a yard that has an allow line gets this, and its row of the legend.
+const blocking_style: Html = "<style>.blocking \{ stroke: #b07fd8 }</style>\n"
+
 pub fn draw(survey: Survey) -> Text {
   drawing = Scene(survey)
-  var bands: List<Band> = [heading(survey.yard), overview.draw(survey, drawing), legend()]
+  var bands: List<Band> = [
+    heading(survey.yard),
+    overview.draw(survey, drawing),
+    legend(survey.yard),
+  ]
   for line in survey.layout.lines {
     if line.end is :gap(gap) { bands.push(details.of_gap(drawing, line, gap)) }
   }
@@ -28,11 +36,12 @@ pub fn draw(survey: Survey) -> Text {
   }
 
   height = (top + margin / 2.0).ceil()
+  styles: Html = if survey.yard.permits.is_empty() { style } else { "{style}{blocking_style}" }
   picture: Html = """
     <svg xmlns="http://www.w3.org/2000/svg" width="{sheet_width}" height="{height}"
       viewBox="0 0 {sheet_width} {height}">
     <title>{survey.yard.title}</title>
-    {style}{drawing.definitions(survey)}
+    {styles}{drawing.definitions(survey)}
     {box(vec2(0.0, 0.0), vec2(sheet_width, height), "paper")}{groups}</svg>
 
     """
@@ -67,7 +76,11 @@ table Symbol  | class: Str    | meaning: Str {
   outside     | "outside"     | "Vehicle past a limit"
 }
 
-fn legend() -> Band {
+fn swatch(at: Point, class: Str) -> Html {
+  "<g stroke-width='8'>{rule(at, at + vec2(26.0, 0.0), class)}</g>"
+}
+
+fn legend(yard: Yard) -> Band {
   var parts = List<Html>()
   for index, symbol in Symbol.all {
     at = vec2(margin + 170.0 * F64(index), 26.0)
@@ -75,9 +88,7 @@ fn legend() -> Band {
       :limit => limit_marker(at + vec2(18.0, 0.0), 0.0)
       :gap => gap_marker(at + vec2(18.0, 0.0))
       :car | :locomotive | :outside => box(at - vec2(0.0, 4.0), vec2(26.0, 8.0), symbol.class)
-      :usable | :uncounted | :no_standing | :running => {
-        "<g stroke-width='8'>{rule(at, at + vec2(26.0, 0.0), symbol.class)}</g>"
-      }
+      :usable | :uncounted | :no_standing | :running => swatch(at, symbol.class)
     })
 
     parts.push(label(at + vec2(34.0, 4.5), "note", symbol.meaning))
@@ -85,5 +96,11 @@ fn legend() -> Band {
 
   outlines = "In a close-up, the dashed outlines are a parked and a passing vehicle that just foul."
   parts.push(label(vec2(margin, 56.0), "note", outlines))
-  Band { height: 76.0, parts }
+  if yard.permits.is_empty() { return Band { height: 76.0, parts } }
+
+  meaning =
+    "Usable, but a train that stands here blocks another track, as the siding is allowed to."
+  at = vec2(margin, 78.0)
+  parts.extend([swatch(at, "blocking"), label(at + vec2(34.0, 4.5), "note", meaning)])
+  Band { height: 102.0, parts }
 }

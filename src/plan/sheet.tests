@@ -1,4 +1,4 @@
-import ../samples { passing_loop, yard_of }
+import ../samples { passing_loop, with_spur, yard_of }
 import ./viewer { of_class, panels }
 
 fn plan_of(tracks: Str) -> Text { draw(Survey(yard_of(tracks))) }
@@ -86,4 +86,16 @@ test "ends that are close enough to meet still aren't drawn together" {
   plan = plan_of(passing_loop.replace("adjustable", "331.068"))
   pen_moves = plan.lines().filter(line => line.contains("class='no-standing' d='M-"))
   expect pen_moves.map(path => path.count("M")) == [2]
+}
+
+test "track that blocks has its own color on top of the rest, and only then does the legend have it" {
+  expect not plan_of(with_spur).contains("block")
+  plan = plan_of("{with_spur}\nallow Long to block Spur")
+  expect plan.contains(".blocking \{ stroke: #")
+  beds = panels(plan)[1].marks.filter(mark => mark.class is "usable" | "no-standing" | "blocking")
+  expect beds.map(mark => mark.class)
+    == ["no-standing", "usable", "no-standing", "usable", "blocking"]
+  key = panels(plan)[2].marks
+  expect of_class(key, "blocking").size == 1
+    and key.any(mark => mark.words.contains("blocks another track"))
 }
