@@ -24,10 +24,15 @@ pub data Siding {
   may_block: List<Blockable>,
   blocking_nothing: List<Stretch>,
 
-  // What would happen just beyond each limit. It's none where the end of the rails sets the limit.
+  // What would happen just beyond each limit. It's none where the end of the room sets the limit.
   before_start: Conflict?,
   after_end: Conflict?,
+  room: Room,
 }
+
+// Where a train could stand if nothing fouled, and what keeps it from going further each way.
+pub data Room { span: Span, start: Bound, end: Bound }
+pub type Bound = end_of_rails | toe
 
 // The capacity is none if there's no room for the siding's locomotives.
 pub data Stretch { span: Span, capacity: Int? }
@@ -149,7 +154,7 @@ fn survey_siding(
   laid: Layout,
   traffic: Traffic,
   line: Size,
-  room: Span,
+  room: Room,
   locomotives: Count,
   allowed: [Size],
 ) -> Siding {
@@ -167,13 +172,25 @@ fn survey_siding(
 }
 
 // A train stops short of where the rails end, on its own line or beyond a switch.
-fn standing_room(laid: Layout, network: Network, index: Size, end_margin: Meters) -> Span {
+fn standing_room(laid: Layout, network: Network, index: Size, end_margin: Meters) -> Room {
   line = laid.lines[index]
-  (before, after) = network.rails_beyond(laid, index, F64(end_margin))
-  Span {
+
+  // This looks past the margin, to tell rails that end just there from rails that go on.
+  (before, after) = network.rails_beyond(laid, index, F64(end_margin) + 1.0)
+  span = Span {
     start: setback(line.start, before, end_margin),
     end: line.length() - setback(line.end, after, end_margin),
   }
+
+  Room {
+    span,
+    start: bound(line.start, before, end_margin),
+    end: bound(line.end, after, end_margin),
+  }
+}
+
+fn bound(end: Terminus, rails_beyond: F64, end_margin: Meters) -> Bound {
+  if end is :switch(_) and to_meters(rails_beyond) > end_margin { :toe } else { :end_of_rails }
 }
 
 fn setback(end: Terminus, rails_beyond: F64, end_margin: Meters) -> Meters {
@@ -183,7 +200,7 @@ fn setback(end: Terminus, rails_beyond: F64, end_margin: Meters) -> Meters {
 fn Siding.new(
   line: Size,
   chain: Chain,
-  room: Span,
+  room: Room,
   zones: [Zone],
   allowed: [Size],
   vehicles: Fleet,
@@ -194,17 +211,18 @@ fn Siding.new(
   claim result.is_measured_for(vehicles) and result.judges(train, vehicles)
 
   // No foul that was found is left out, unless it's of a line that may be blocked.
-  claim result.limits == limits.stopping_limits(room, fouls_of(zones, none), vehicles.car.length)
+  claim result.limits
+    == limits.stopping_limits(room.span, fouls_of(zones, none), vehicles.car.length)
 
   fouls = zones.map(zone => zone.foul)
-  clear = limits.clear_stretches(room, fouls, vehicles.car.length)
+  clear = limits.clear_stretches(room.span, fouls, vehicles.car.length)
     .filter(span => not fouls.any(foul => foul.includes(span.start)))
-  found = limits.stopping_limits(room, fouls_of(zones, none), vehicles.car.length)
+  found = limits.stopping_limits(room.span, fouls_of(zones, none), vehicles.car.length)
   tracks = allowed.map(other => Blockable { line: other, fouls: fouls_of(zones, other) })
   var unblocking = List<Span>()
   if not allowed.is_empty()
       and found is some(span)
-      and limits.stopping_limits(room, fouls, vehicles.car.length) is some(without_allow) {
+      and limits.stopping_limits(room.span, fouls, vehicles.car.length) is some(without_allow) {
     unblocking = blocking.stretches_between(span, clear + [without_allow])
   }
 
@@ -226,6 +244,7 @@ fn Siding.new(
     }),
     before_start: conflict_before(found, zones, chain),
     after_end: conflict_after(found, zones, chain),
+    room,
   }
 }
 

@@ -10,7 +10,7 @@ import ../geometry { Point, Pose }
 import ../layout { Gap, Line }
 import ../rectangle { Rectangle }
 import ../report
-import ../survey { Siding, Survey }
+import ../survey { Bound, Siding, Survey }
 import ../trains { Standing }
 import ../units { Meters, Span, figure }
 import ./scene { Scene, clear_parts }
@@ -45,12 +45,12 @@ pub fn of_siding(survey: Survey, scene: Scene, siding: Siding) -> Band {
   diagram = strip_diagram(survey, siding)
   parts.extend(diagram.parts)
   if siding.limits is some(limits) {
-    for (corner, limit, conflict, facing) in [
-      (first_window, limits.start, siding.before_start, 0.0),
-      (second_window, limits.end, siding.after_end, pi),
+    for (corner, limit, conflict, bound, facing) in [
+      (first_window, limits.start, siding.before_start, siding.room.start, 0.0),
+      (second_window, limits.end, siding.after_end, siding.room.end, pi),
     ] {
       window = Window { scene, corner, focus: line.chain.pose_at(F64(limit)), scale: limit_scale }
-      caption = "Limit at {figure(limit)} m, {reason(survey, conflict)}"
+      caption = "Limit at {figure(limit)} m, {reason(survey, conflict, bound)}"
       vehicles = scene.vehicles(shape => window.may_show(shape))
       parts.push(window.draw("<use href='#tracks'/>{vehicles}{outlines(scene, conflict)}", caption))
       parts.push(limit_marker(window.middle(), facing))
@@ -60,9 +60,12 @@ pub fn of_siding(survey: Survey, scene: Scene, siding: Siding) -> Band {
   Band { height: diagram.height, parts }
 }
 
-fn reason(survey: Survey, conflict: Conflict?) -> Text {
-  found = conflict else return "for the end of the rails"
-  "to clear {survey.layout.lines[found.line].name}"
+fn reason(survey: Survey, conflict: Conflict?, bound: Bound) -> Text {
+  if conflict is some(found) { return "to clear {survey.layout.lines[found.line].name}" }
+
+  // A yard with no allow line has to keep the plan that it had before there were any.
+  if bound is :toe and not survey.yard.permits.is_empty() { return "for the toe of its switch" }
+  "for the end of the rails"
 }
 
 fn outlines(scene: Scene, conflict: Conflict?) -> List<Html> {

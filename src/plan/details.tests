@@ -269,3 +269,56 @@ test "long lists of blocked tracks are wrapped, and stay in their band" {
     expect every index in 1..rows.size { rows[index].first().y >= rows[index - 1].first().y + 15.0 }
   }
 }
+
+test "a limit that no allowed track sets is put down to the toe, unless the margin sets it too" {
+  (beyond_toes, start, end, cause) = each(
+    ("50", "0", "470.6", "the toe of its switch"),
+    ("3.001", "0", "470.6", "the toe of its switch"),
+    ("3", "0", "470.6", "the end of the rails"),
+    ("1", "2", "468.6", "the end of the rails"),
+  )
+  tracks = passing_loop.replace("straight 50", "straight {beyond_toes}")
+  panel = details_of("{tracks}\nallow Loop to block Main")[0]
+  expect words_of(panel).last_items(2)
+    == ["note: Limit at {start} m, for {cause}", "note: Limit at {end} m, for {cause}"]
+  expect panel.windows.all(window => of_class(window.marks, "ghost").is_empty())
+}
+
+test "each end of a siding has its own reason" {
+  panel = details_of("{samples.with_spur}\nallow Spur to block Long")[1]
+  expect words_of(panel).last_items(2) == [
+    "note: Limit at 0 m, for the toe of its switch",
+    "note: Limit at 114.4 m, for the end of the rails",
+  ]
+}
+
+test "a limit isn't blamed on an allowed track that fouls at the very same place" {
+  (allowed, other) = each(("One", "Two"), ("Two", "One"))
+  (x, limit) = each((10, "12.2"), (90, "87.8"))
+  panel = details_of("""
+    track One at {x} -50 heading 90
+      straight 100
+    track Two at {x} 50 heading -90
+      straight 100
+    siding Between at 0 0 heading 0 locomotives 0
+      straight 100
+    allow Between to block {allowed}
+    """)[0]
+  expect words_of(panel).has("note: Limit at {limit} m, to clear {other}")
+}
+
+test "a yard with no allow line keeps its wording, even where a limit is at a toe" {
+  // No vehicle fits on Stub between the two buffers, so nothing passes near the siding's toe.
+  var yard = yard_of("""
+    track Main at 0 0 heading 0
+      switch A trailing left radius 22 angle 45
+      buffer
+    track Stub from A
+      switch B facing left radius 22 angle 0.5
+      buffer
+    siding Spur from B locomotives 0
+      straight 100
+    """)
+  yard.fleet.car = yard.fleet.locomotive
+  expect sheet.draw(Survey(yard)).contains(">Limit at 0 m, for the end of the rails<")
+}
