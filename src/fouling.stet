@@ -159,6 +159,13 @@ fn Search.scan(self, positions: Span, groups: [Group], edit zones: ZonesByGroup)
   detail = F64(positions.length())
   var in_doubt = List<Group>()
   for group in groups {
+    if group.allowed is not none
+        and positions.length() <= bridged_distance
+        and @plainly_fouled(positions, group.passages) is some(fouled) {
+      @add_zone(edit zones, group.allowed, positions, fouled)
+      continue
+    }
+
     var nearby = List<Passage>()
     for passage in group.passages {
       @keep_nearby(parked, passage, max(detail, kept_length), edit nearby)
@@ -226,6 +233,20 @@ fn Search.fouled_from_both_ends(self, positions: Span, passages: [Passage]) -> P
   for (one, other) in [(last, first), (first, last)] {
     fouled = try @find_conflict(one, passages, 0.0)
     if @may_conflict(other, fouled) { return fouled }
+  }
+
+  none
+}
+
+// Like `fouled_from_both_ends`, but it only tries the middle of each passage. Any number of allowed
+// lines can be fouled at once, and no close-up shows the vehicle that's found, so this goes first.
+fn Search.plainly_fouled(self, positions: Span, passages: [Passage]) -> Passage? {
+  first = @park(Span { start: positions.start, end: positions.start })
+  last = @park(Span { start: positions.end, end: positions.end })
+  for passage in passages {
+    middle = (passage.from + passage.to) / 2.0
+    passing = @traffic.passage(passage.route, passage.vehicle, middle, middle)
+    if @may_conflict(first, passing) and @may_conflict(last, passing) { return passing }
   }
 
   none

@@ -1,5 +1,6 @@
 #!/bin/sh
-# Runs a yard of 200 roads, each over 3 km long, and one with every number at its limit.
+# Runs a yard of 200 roads, each over 3 km long, with and without allow lines, and one with every
+# number at its limit.
 set -eu
 
 settings='clearance 0.6
@@ -29,9 +30,23 @@ roads=200
     echo "train T$road on R$road locomotives 3 cars 240"
   done
 } > ladder.yard
+started=$(date +%s)
 "$PROGRAM" ladder.yard --svg ladder.svg > out
+plain_seconds=$(($(date +%s) - started))
 test "$(grep -c 'Stopping limits' ladder.svg)" = $roads
 test "$(grep -c 'fits, with' out)" = $roads
+
+# Each road may block the ladder and every road after it, which is over 20,000 lines. They add
+# about a tenth to the time, so the bound leaves plenty for a busy machine.
+for road in $(seq $roads); do
+  echo "allow R$road to block Ladder"
+  seq -f "allow R$road to block R%g" $((road + 1)) $roads
+done >> ladder.yard
+started=$(date +%s)
+"$PROGRAM" ladder.yard --svg ladder.svg > out
+test $(($(date +%s) - started)) -le $((3 * plain_seconds + 3))
+test "$(grep -c 'fits, with [0-9.]* m to spare$' out)" = $roads
+test "$(grep -c 'm blocks Ladder' ladder.svg)" = $((2 * roads))
 
 cat > far.yard <<END
 $settings
