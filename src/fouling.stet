@@ -110,10 +110,15 @@ pub fn Traffic.fouling_zones(
   clearance: Meters,
   allowed: [Size] = [],
 ) -> List<Zone> {
+  claim every zone in result {
+    if zone.allowed is some(other) { allowed.has(other) }
+  }
+
   chain = layout.lines[line].chain
   search = Search {
     traffic: self,
     line,
+    allowed: Set.of(allowed),
     chain,
     vehicle,
     clearance: F64(clearance) - rounding_allowance,
@@ -122,7 +127,7 @@ pub fn Traffic.fouling_zones(
 
   var zones = ZonesByGroup()
   positions = Span { start: 0, end: layout.lines[line].length() - vehicle.length }
-  if positions.end >= 0 { search.scan(positions, @groups(allowed), edit zones) }
+  if positions.end >= 0 { search.scan(positions, search.groups(), edit zones) }
   zones.values().flat_map(found => found).sorted_by(zone => zone.foul.last)
 }
 
@@ -132,19 +137,10 @@ data Group { allowed: Size?, passages: List<Passage> }
 
 type ZonesByGroup = Map<Size?, List<Zone>>
 
-fn Traffic.groups(self, allowed: [Size]) -> List<Group> {
-  apart = Set.of(allowed)
-  by_line = @passages.group_by(passage => {
-    line = @routes[passage.route].line
-    if apart.has(line) { some(line) } else { none }
-  })
-
-  by_line.map((line, passages) => Group { allowed: line, passages })
-}
-
 type Search {
   traffic: read Traffic,
   line: Size,
+  allowed: Set<Size>,
   chain: read Chain,
   vehicle: Vehicle,
   clearance: F64,
@@ -154,7 +150,29 @@ type Search {
   half_circle: F64,
 }
 
+fn Search.group_of(self, passage: Passage) -> Size? {
+  line = @traffic.routes[passage.route].line
+  if @allowed.has(line) { line } else { none }
+}
+
+fn Search.groups(self) -> List<Group> {
+  @traffic.passages
+    .group_by(passage => @group_of(passage))
+    .map((allowed, passages) => Group { allowed, passages })
+}
+
+// Whether only the zones of lines that may be blocked are marked as allowed.
+spec fn Search.allows_all(self, by_group: ZonesByGroup) -> Bool {
+  every _, zones in by_group {
+    every zone in zones {
+      if zone.allowed is some(line) { @allowed.has(line) }
+    }
+  }
+}
+
 fn Search.scan(self, positions: Span, groups: [Group], edit zones: ZonesByGroup) {
+  claim if @allows_all(old zones) { @allows_all(zones) }
+
   parked = @park(positions)
   detail = F64(positions.length())
   var in_doubt = List<Group>()
@@ -162,7 +180,7 @@ fn Search.scan(self, positions: Span, groups: [Group], edit zones: ZonesByGroup)
     if group.allowed is not none
         and positions.length() <= bridged_distance
         and @plainly_fouled(positions, group.passages) is some(fouled) {
-      @add_zone(edit zones, group.allowed, positions, fouled)
+      @add_zone(edit zones, positions, fouled)
       continue
     }
 
@@ -173,10 +191,10 @@ fn Search.scan(self, positions: Span, groups: [Group], edit zones: ZonesByGroup)
 
     suspect = @find_conflict(parked, nearby, detail) else continue
     if positions.length() <= resolution {
-      @add_zone(edit zones, group.allowed, positions, suspect)
+      @add_zone(edit zones, positions, suspect)
     } else if positions.length() <= bridged_distance
         and @fouled_from_both_ends(positions, nearby) is some(fouled) {
-      @add_zone(edit zones, group.allowed, positions, fouled)
+      @add_zone(edit zones, positions, fouled)
     } else {
       in_doubt.push(Group { allowed: group.allowed, passages: nearby })
     }
@@ -252,15 +270,12 @@ fn Search.plainly_fouled(self, positions: Span, passages: [Passage]) -> Passage?
   none
 }
 
-fn Search.add_zone(
-  self,
-  edit by_group: ZonesByGroup,
-  allowed: Size?,
-  positions: Span,
-  fouled: Passage,
-) {
-  edit zones = by_group.get_or_insert(allowed, [])
+fn Search.add_zone(self, edit by_group: ZonesByGroup, positions: Span, fouled: Passage) {
+  claim if @allows_all(old by_group) { @allows_all(by_group) }
+
   line = @traffic.routes[fouled.route].line
+  allowed = @group_of(fouled)
+  edit zones = by_group.get_or_insert(allowed, [])
   cause = Cause { last: positions.end, line, passing: fouled.bounds }
   if edit zones.last() is some(zone) and zone.foul.last == positions.start {
     zone.foul.last = positions.end

@@ -9,6 +9,10 @@ pub fn Foul.includes(self, position: Meters) -> Bool { @first <= position <= @la
 
 // Whether a vehicle that's wholly inside the span can stand where it fouls.
 pub fn Foul.is_within(self, span: Span) -> Bool {
+  claim result == any at: Meters {
+    span.start <= at and at + @vehicle_length <= span.end and @first <= at <= @last
+  }
+
   span.start <= @last and max(@first, span.start) + @vehicle_length <= span.end
 }
 

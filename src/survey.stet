@@ -95,6 +95,19 @@ spec fn Siding.avoids(self, zones: [Zone]) -> Bool {
   }
 }
 
+// Whether a train that's said to fit has no room for a vehicle in any zone, but for the zones of
+// lines that it names.
+spec fn Siding.names_what_it_fouls(self, zones: [Zone]) -> Bool {
+  standing = @standing else return true
+  standing.verdict is not :fits(_) or every zone in zones {
+    (zone.allowed is some(line) and standing.blocks.has(line)) or every at: Meters {
+      if standing.span.start <= at and at + zone.foul.vehicle_length <= standing.span.end {
+        at < zone.foul.first or at > zone.foul.last
+      }
+    }
+  }
+}
+
 // Whether these are the results for this line, by what the planner listed for it.
 spec fn Siding.is_for(self, line: Line, yard: Yard) -> Bool {
   line.role == :siding(@locomotives)
@@ -112,6 +125,30 @@ pub fn Survey.new(take yard: Yard) -> Survey {
   claim fails or every siding in result.sidings {
     siding.line < result.layout.lines.size
       and siding.is_for(result.layout.lines[siding.line], result.yard)
+  }
+
+  // A verdict only names tracks that the planner has allowed that siding to block.
+  claim fails or every siding in result.sidings {
+    if siding.standing is some(standing) {
+      every blocked in standing.blocks {
+        blocked < result.layout.lines.size
+          and siding.line < result.layout.lines.size
+          and result.yard.permits.allows(
+            result.layout.lines[siding.line].name,
+            result.layout.lines[blocked].name,
+          )
+      }
+    }
+  }
+
+  // No allow line is left out.
+  claim fails or every siding in result.sidings {
+    every index, line in result.layout.lines {
+      if siding.line < result.layout.lines.size
+          and result.yard.permits.allows(result.layout.lines[siding.line].name, line.name) {
+        siding.may_block.any(track => track.line == index)
+      }
+    }
   }
 
   // No siding is left out.
@@ -141,6 +178,14 @@ pub fn Survey.new(take yard: Yard) -> Survey {
 }
 
 fn allowed_lines(yard: Yard, laid: Layout, siding: Str) -> List<Size> {
+  claim every index in result {
+    index < laid.lines.size and yard.permits.allows(siding, laid.lines[index].name)
+  }
+
+  claim every index, line in laid.lines {
+    if yard.permits.allows(siding, line.name) { result.has(index) }
+  }
+
   var allowed = List<Size>()
   for index, line in laid.lines {
     if yard.permits.allows(siding, line.name) { allowed.push(index) }
@@ -161,6 +206,14 @@ fn survey_siding(
   // The limits hold for both kinds of vehicle, at the clearance that was listed.
   claim result.avoids(traffic.fouling_zones(laid, line, yard.fleet.car, yard.clearance, allowed))
   claim result.avoids(
+    traffic.fouling_zones(laid, line, yard.fleet.locomotive, yard.clearance, allowed)
+  )
+
+  // So does a train that fits, with the allowed lines too, unless it names them.
+  claim result.names_what_it_fouls(
+    traffic.fouling_zones(laid, line, yard.fleet.car, yard.clearance, allowed)
+  )
+  claim result.names_what_it_fouls(
     traffic.fouling_zones(laid, line, yard.fleet.locomotive, yard.clearance, allowed)
   )
 
@@ -214,6 +267,30 @@ fn Siding.new(
   claim result.limits
     == limits.stopping_limits(room.span, fouls_of(zones, none), vehicles.car.length)
 
+  claim if every zone in zones {
+    zone.allowed is none or zone.allowed is some(other) and allowed.has(other)
+  } {
+    result.names_what_it_fouls(zones)
+  }
+
+  claim if result.standing is some(standing) {
+    every other in standing.blocks { allowed.has(other) }
+  }
+
+  // The train is placed and judged by each allowed line's own fouls.
+  claim result.may_block
+    == allowed.map(other => Blockable { line: other, fouls: fouls_of(zones, other) })
+  claim result.standing
+    == train.map(listed => trains.stand(listed, vehicles, result.limits, result.may_block))
+
+  // A stretch that's said to block nothing is between the limits, and clear of every foul.
+  claim every stretch in result.blocking_nothing {
+    result.limits is some(span)
+      and span.covers(stretch.span)
+      and limits.is_clear(stretch.span, room.span, zones.map(zone => zone.foul))
+      and stretch.capacity == vehicles.capacity(stretch.span.length(), locomotives)
+  }
+
   fouls = zones.map(zone => zone.foul)
   clear = limits.clear_stretches(room.span, fouls, vehicles.car.length)
     .filter(span => not fouls.any(foul => foul.includes(span.start)))
@@ -249,6 +326,14 @@ fn Siding.new(
 }
 
 fn fouls_of(zones: [Zone], allowed: Size?) -> List<Foul> {
+  claim every zone in zones {
+    if zone.allowed == allowed { result.has(zone.foul) }
+  }
+
+  claim every foul in result {
+    zones.any(zone => zone.allowed == allowed and zone.foul == foul)
+  }
+
   zones.filter(zone => zone.allowed == allowed).map(zone => zone.foul)
 }
 

@@ -43,6 +43,19 @@ pub fn stand(train: Train, vehicles: Fleet, limits: Span?, tracks: [Blockable]) 
     result.span.end == span.end
   }
 
+  // One that fits names just the tracks that it blocks, in order.
+  claim result.blocks
+    == if result.fits() { blocking.blocked_lines(result.span, tracks) } else { [] }
+  claim if train.at is none and limits is some(span) {
+    result.span.end == blocking.best_end(whole, span, tracks)
+  }
+
+  claim every track in tracks {
+    not result.fits()
+      or result.blocks.has(track.line)
+      or every foul in track.fouls { not foul.is_within(result.span) }
+  }
+
   // The verdict gives the true reason, and the true amount.
   claim match result.verdict {
     :fits(spare) => limits is some(span) and spare == span.end - span.start - whole
