@@ -119,10 +119,6 @@ proof fn moving_on_blocks_no_more(tracks: [Blockable], length: Meters, end: Mete
   require is_mark(end), is_mark(other)
   require is_short_of_same_fouls(end, other, tracks.flat_map(track => track.fouls))
   claim count_blocked(tracks, end - length, end) <= count_blocked(tracks, other - length, other)
-
-  prove every track in tracks {
-    if track.is_blocked(end - length, end) { track.is_blocked(other - length, other) }
-  }
 }
 
 // Returns the stretches that are between the limits, from the start. One that's inside another is
