@@ -59,6 +59,9 @@ None.
   tracks, and as far along as that lets it.
 - The stretches that block nothing are those that would be drawn as usable or clear without the
   siding's `allow` lines, and lie wholly between its limits. One inside another isn't listed again.
+- Where a track is only grazed, the stretches on each side can overlap. The plan then has nothing to
+  color there, but a train that stands across the place still names the track.
+- A verdict names the tracks that a train fouls, and not those that it only cuts off behind them.
 - Outside a siding's limits, track is only drawn as clear if it blocks nothing.
 - A close-up never gives an allowed track as a limit's reason. It gives the toe of the siding's
   switch only if no other track and no end margin sets the same limit.
