@@ -1,7 +1,12 @@
 # Notes
 
 ## Open questions
-None.
+- The ticket on sharing a siding only checks each train against the limits, so two could be said to
+  fit in the same place. Rule 8 forbids that, so neither of them fits. Should the one that's listed
+  first keep its place instead?
+- A train between the limits still fits if it's too close only to one that's too long or past a
+  limit. That's what the ticket says, rule 8 allows it, and the exit code is 1 anyway. Should it fail
+  too?
 
 ## Rules that must always hold
 1. A car or a locomotive that stands between the stopping limits leaves the clearance to anything
@@ -14,8 +19,11 @@ None.
 6. Track ends that fail to meet are shown with their gap, and are never bent together.
 7. A train marked as fitting leaves the clearance to anything passing on every other track, except
    those that its verdict names, and its siding is allowed to block all of those.
-8. Two trains marked as fitting always leave the clearance between them.
+8. Two trains marked as fitting always leave the clearance between them, even on the same siding.
 9. Nothing that `allow` brings shows in the report or the plan of a yard with no `allow` line.
+10. Every train that's listed has exactly one verdict, the same in the report and on the plan.
+11. Nothing that sharing a siding brings shows in the report or the plan of a yard with at most one
+    train on each siding.
 
 ## Other rules
 - A train stands across a switch only by `allow`. Otherwise a siding with a switch in it has several
@@ -42,8 +50,8 @@ None.
 - A clear stretch has to hold a car. One that begins where a locomotive would foul is only drawn as
   clear if it's the one that counts.
 - A train's length is the sum of its vehicles' lengths, measured along the center line.
-- A siding takes one train. Its locomotives are toward the siding's start, and one that's too long
-  and has no `at` is drawn up to the far limit.
+- A train's locomotives are toward the siding's start. A train that's too long and has no `at` is
+  drawn up to the far limit.
 - No radius may be less than a vehicle's length, and no width or bogie spacing more than it.
 - A piece's length or radius is at most 100 km, a coordinate 10,000 km, the clearance 10 m and a
   count 100,000. A vehicle's dimensions are from 1 to 100 m, and a switch's angle from 0.5° to 45°.
@@ -65,3 +73,14 @@ None.
 - Outside a siding's limits, track is only drawn as clear if it blocks nothing.
 - A close-up never gives an allowed track as a limit's reason. It gives the toe of the siding's
   switch only if no other track and no end margin sets the same limit.
+
+## Sharing a siding
+- A siding takes any number of trains if each has an `at`. Their names don't have to differ.
+- Two trains between the limits are too close if there's less than the clearance between them, along
+  the rails or between any two of their vehicles. So on a curve, where the inner corners come
+  together, they need a little more than the clearance along the rails.
+- Neither of those fits, so neither names what it blocks or counts against the amount to spare.
+- The verdict names one other train: the first listed that's too close along the rails, or else the
+  first whose vehicles are.
+- The amount to spare is the usable length less all the trains that fit. It includes the room between
+  them.
