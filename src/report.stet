@@ -87,14 +87,15 @@ pub fn describe_consist(locomotives: Int, cars: Int) -> Text {
 fn train_table(survey: Survey) -> Text {
   var rows: List<List<Text>> = [["Train", "Siding", "Consist", "Stands at", "Verdict"]]
   for siding in survey.sidings {
-    standing = siding.standing else continue
-    rows.push([
-      standing.train.name,
-      survey.layout.lines[siding.line].name,
-      describe_consist(standing.train.locomotives, standing.train.cars),
-      describe_span(standing.span),
-      describe_verdict(standing, survey.layout),
-    ])
+    for standing in siding.standings {
+      rows.push([
+        standing.train.name,
+        survey.layout.lines[siding.line].name,
+        describe_consist(standing.train.locomotives, standing.train.cars),
+        describe_span(standing.span),
+        describe_verdict(standing, survey.layout),
+      ])
+    }
   }
 
   unicode.format_table(rows, [:left, :left, :left, :right])

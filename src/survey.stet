@@ -18,7 +18,7 @@ pub data Siding {
   clear_stretches: List<Span>,  // those that block nothing, and don't begin inside a foul
   limits: Span?,                // none if there's nowhere for a car to stand
   capacity: Int?,               // none if there's no room for the locomotives
-  standing: Standing?,
+  standings: List<Standing>,    // in the order that the trains are listed
 
   // Both of these are empty unless the siding has an allow line.
   may_block: List<Blockable>,
@@ -54,11 +54,15 @@ spec fn Siding.is_measured_for(self, vehicles: Fleet) -> Bool {
     and coupled_length(vehicles, @locomotives, cars + 1) > usable
 }
 
-// Whether the listed train, and no other, stands here at its full length, and is said to fit
-// exactly when it's between the limits. One that may stand anywhere fits if it's short enough.
-spec fn Siding.judges(self, listed: Train?, vehicles: Fleet) -> Bool {
-  train = listed else return @standing is none
-  standing = @standing else return false
+// Whether the listed trains, and no others, stand here in order, each with its verdict.
+spec fn Siding.judges_all(self, listed: [Train], vehicles: Fleet) -> Bool {
+  @standings.size == listed.size
+    and every index, train in listed { @judges(@standings[index], train, vehicles) }
+}
+
+// Whether the train stands at its full length, and is said to fit exactly when it's between the
+// limits. One that may stand anywhere fits if it's short enough.
+spec fn Siding.judges(self, standing: Standing, train: Train, vehicles: Fleet) -> Bool {
   whole = coupled_length(vehicles, train.locomotives, train.cars)
   standing.train == train
     and standing.span.end - standing.span.start == whole
@@ -98,11 +102,12 @@ spec fn Siding.avoids(self, zones: [Zone]) -> Bool {
 // Whether a train that's said to fit has no room for a vehicle in any zone, but for the zones of
 // lines that it names.
 spec fn Siding.names_what_it_fouls(self, zones: [Zone]) -> Bool {
-  standing = @standing else return true
-  standing.verdict is not :fits(_) or every zone in zones {
-    (zone.allowed is some(line) and standing.blocks.has(line)) or every at: Meters {
-      if standing.span.start <= at and at + zone.foul.vehicle_length <= standing.span.end {
-        at < zone.foul.first or at > zone.foul.last
+  every standing in @standings {
+    standing.verdict is not :fits(_) or every zone in zones {
+      (zone.allowed is some(line) and standing.blocks.has(line)) or every at: Meters {
+        if standing.span.start <= at and at + zone.foul.vehicle_length <= standing.span.end {
+          at < zone.foul.first or at > zone.foul.last
+        }
       }
     }
   }
@@ -113,7 +118,7 @@ spec fn Siding.is_for(self, line: Line, yard: Yard) -> Bool {
   line.role == :siding(@locomotives)
     and @keeps_margin(line, yard.end_margin)
     and @is_measured_for(yard.fleet)
-    and @judges(yard.trains.get(line.name), yard.fleet)
+    and @judges_all(yard.trains_on(line.name), yard.fleet)
 }
 
 pub fn Survey.new(take yard: Yard) -> Survey {
@@ -129,7 +134,7 @@ pub fn Survey.new(take yard: Yard) -> Survey {
 
   // A verdict only names tracks that the planner has allowed that siding to block.
   claim fails or every siding in result.sidings {
-    if siding.standing is some(standing) {
+    every standing in siding.standings {
       every blocked in standing.blocks {
         blocked < result.layout.lines.size
           and siding.line < result.layout.lines.size
@@ -220,8 +225,8 @@ fn survey_siding(
   vehicles = yard.fleet
   zones = traffic.fouling_zones(laid, line, vehicles.car, yard.clearance, allowed)
     + traffic.fouling_zones(laid, line, vehicles.locomotive, yard.clearance, allowed)
-  train = yard.trains.get(laid.lines[line].name)
-  Siding(line, laid.lines[line].chain, room, zones, allowed, vehicles, locomotives, train)
+  listed = yard.trains_on(laid.lines[line].name)
+  Siding(line, laid.lines[line].chain, room, zones, allowed, vehicles, locomotives, listed)
 }
 
 // A train stops short of where the rails end, on its own line or beyond a switch.
@@ -258,10 +263,10 @@ fn Siding.new(
   allowed: [Size],
   vehicles: Fleet,
   locomotives: Count,
-  train: Train?,
+  listed: [Train],
 ) -> Siding {
   claim result.line == line and result.locomotives == locomotives
-  claim result.is_measured_for(vehicles) and result.judges(train, vehicles)
+  claim result.is_measured_for(vehicles) and result.judges_all(listed, vehicles)
 
   // No foul that was found is left out, unless it's of a line that may be blocked.
   claim result.limits
@@ -273,15 +278,15 @@ fn Siding.new(
     result.names_what_it_fouls(zones)
   }
 
-  claim if result.standing is some(standing) {
+  claim every standing in result.standings {
     every other in standing.blocks { allowed.has(other) }
   }
 
-  // The train is placed and judged by each allowed line's own fouls.
+  // Each train is placed and judged by each allowed line's own fouls.
   claim result.may_block
     == allowed.map(other => Blockable { line: other, fouls: fouls_of(zones, other) })
-  claim result.standing
-    == train.map(listed => trains.stand(listed, vehicles, result.limits, result.may_block))
+  claim result.standings
+    == listed.map(train => trains.stand(train, vehicles, result.limits, result.may_block))
 
   // A stretch that's said to block nothing is between the limits, and clear of every foul.
   claim every stretch in result.blocking_nothing {
@@ -313,7 +318,7 @@ fn Siding.new(
     } else {
       none
     },
-    standing: train.map(listed => trains.stand(listed, vehicles, found, tracks)),
+    standings: listed.map(train => trains.stand(train, vehicles, found, tracks)),
     may_block: tracks,
     blocking_nothing: unblocking.map(span => Stretch {
       span,
@@ -359,11 +364,11 @@ fn conflict_after(found: Span?, zones: [Zone], chain: Chain) -> Conflict? {
 pub fn Survey.has_fault(self) -> Bool {
   spec is_joined_up = every line in @layout.lines { line.end is not :gap(_) }
   spec all_fit = every siding in @sidings {
-    if siding.standing is some(standing) { standing.verdict is :fits(_) }
+    every standing in siding.standings { standing.verdict is :fits(_) }
   }
 
   claim result == not (is_joined_up and all_fit)
 
   @layout.lines.any(line => line.end is :gap(_))
-    or @sidings.any(siding => siding.standing is some(standing) and not standing.fits())
+    or @sidings.any(siding => siding.standings.any(standing => not standing.fits()))
 }

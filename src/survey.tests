@@ -126,5 +126,5 @@ test "a train that fits names what it blocks, which isn't a fault, and one that 
   surveyed = Survey(
     yard_of("{with_spur}\nallow Long to block Spur\ntrain Ore on Long locomotives 0 {consist}")
   )
-  expect surveyed.sidings[0].standing?.blocks == blocks and surveyed.has_fault() == has_fault
+  expect surveyed.sidings[0].standings[0].blocks == blocks and surveyed.has_fault() == has_fault
 }

@@ -1,11 +1,25 @@
 // Stands a train on its siding, and judges whether it fits.
 import ./blocking { Blockable }
-import ./fleet { Count, Fleet, coupled_length }
+import ./fleet { Count, Fleet, Vehicle, coupled_length }
 import ./units { Meters, Span }
 
 // The locomotives are at the end that's nearer the siding's start. `at` is where that end stands,
 // if the planner has said.
 pub data Train { name: Text, locomotives: Count, cars: Count, at: Meters? = none }
+
+pub fn Train.vehicle_count(self) -> Size { @locomotives + @cars }
+
+// Returns one of the vehicles, and where it stands if the train begins at `start`.
+pub fn Train.vehicle(self, index: Int, start: Meters, vehicles: Fleet) -> (Vehicle, Span) {
+  require 0 <= index < @vehicle_count()
+
+  vehicle = if index < @locomotives { vehicles.locomotive } else { vehicles.car }
+  locomotives_before = min(index, @locomotives)
+  front = start
+    + vehicles.locomotive.length * locomotives_before
+    + vehicles.car.length * (index - locomotives_before)
+  (vehicle, Span { start: front, end: front + vehicle.length })
+}
 
 pub type Verdict =
   | fits(spare: Meters)

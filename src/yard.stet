@@ -11,9 +11,11 @@ pub data Yard {
   end_margin: Meters,  // how far short of the end of its rails a train stops
   fleet: Fleet,
   tracks: List<Track>,
-  trains: Map<Text, Train>,  // by the name of the siding that each stands on
+  trains: Map<Text, List<Train>>,  // by the name of the siding that each stands on
   permits: Permits,
 }
+
+pub fn Yard.trains_on(self, siding: Str) -> List<Train> { @trains.get(siding) else [] }
 
 pub data Track { name: Text, role: Role, start: Start, pieces: List<Piece> = [], end: End = :open }
 

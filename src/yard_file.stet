@@ -20,7 +20,7 @@ type Draft {
   car: Vehicle? = none,
   locomotive: Vehicle? = none,
   tracks: List<Track> = [],
-  trains: Map<Text, Train> = Map(),
+  trains: Map<Text, List<Train>> = Map(),
   permits: Permits = Permits(),
   switch_lines: Map<Text, Int> = Map(),
   connected_switches: Set<Text> = Set(),
@@ -194,7 +194,7 @@ fn Draft.add_train(edit self, edit line: Statement) {
   cars = read_count(edit line, "cars")
   if locomotives + cars == 0 { fail line.mistake("a train needs a locomotive or a car") }
   at = if line.accept("at") { some(line.meters(0, max_coordinate)) } else { none }
-  @trains[siding] = Train { name, locomotives, cars, at }
+  @trains[siding] = [Train { name, locomotives, cars, at }]
 }
 
 fn Draft.add_permit(edit self, edit line: Statement) {

@@ -78,7 +78,7 @@ test "a vehicle has to be able to stand on the track" {
 test "a train needs a siding to itself" {
   ore = "train Ore on Loop locomotives 2 cars 30"
   expect yard_of("{passing_loop}\n{ore} at 45.5").trains["Loop"]
-    == Train { name: "Ore", locomotives: 2, cars: 30, at: 45.5 }
+    == [Train { name: "Ore", locomotives: 2, cars: 30, at: 45.5 }]
   (lines, mistake) = each(
     ("{ore}\n{ore}", "17: there's already a train on Loop"),
     (ore.replace("Loop", "Main"), "16: no siding named Main is listed above"),

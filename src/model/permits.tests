@@ -31,12 +31,8 @@ pub fn any_permitting_yard(shape: Shape, seed: Int) -> Yard {
     spare = limits.length() - yard.fleet.car.length * cars
     place = limits.start + Meters.units(rng.below(spare.units + 1))
     at = if rng.chance(0.5) { some(place) } else { none }
-    yard.trains[surveyed.layout.lines[siding.line].name] = Train {
-      name: "Ore",
-      locomotives: 0,
-      cars,
-      at,
-    }
+    name = surveyed.layout.lines[siding.line].name
+    yard.trains[name] = [Train { name: "Ore", locomotives: 0, cars, at }]
   }
 
   yard
@@ -65,7 +61,7 @@ test "a train that fits is clear of every track but those that it names, which i
   model = Model(yard)
   clearance = F64(yard.clearance)
   for siding in Survey(yard).sidings {
-    standing = siding.standing else continue
+    standing = siding.standings.first() else continue
     expect standing.fits() and standing.blocks.is_sorted()
     span = Span {
       start: Meters.units(standing.span.start.units / 100 * 100),
@@ -84,7 +80,7 @@ test "a train that fits is clear of every track but those that it names, which i
 }
 
 fn outlines(model: Model, siding: Siding) -> List<[Spot; 4]> {
-  standing = siding.standing else return []
+  standing = siding.standings.first() else return []
   car = model.yard.fleet.car
   List.filled_by(standing.train.cars, index => {
     middle = F64(standing.span.start) + (F64(index) + 0.5) * F64(car.length)
@@ -123,7 +119,7 @@ test "no mark lets a train block fewer tracks, and none further along as few" {
   set_time_limit(120s)
   yard = any_permitting_yard(each(Shape.all), each(0..12))
   for siding in Survey(yard).sidings {
-    standing = siding.standing else continue
+    standing = siding.standings.first() else continue
     limits = siding.limits else continue
     if standing.train.at is not none { continue }
     expect standing.span.end.units % 100 == 0

@@ -111,7 +111,7 @@ fn Window.draw(self, content: Html, caption: Str) -> Html {
     """
 }
 
-// The siding, straightened out. `shown` includes any of the train that's beyond the rails.
+// The siding, straightened out. `shown` includes any of a train that's beyond the rails.
 type Strip { shown: Span }
 
 fn Strip.locate(self, distance: Meters, y: F64) -> Point {
@@ -125,17 +125,19 @@ fn Strip.stroke(self, span: Span, class: Str, y: F64 = strip_y) -> Html {
 
 fn strip_diagram(survey: Survey, siding: Siding) -> Band {
   rails = Span { start: 0, end: survey.layout.lines[siding.line].length() }
-  train = siding.standing?.span else rails
 
   // Even rails of no length need a scale.
-  strip = Strip {
-    shown: Span { start: min(train.start, 0), end: max(train.end, max(rails.end, 1)) },
+  var shown = Span { start: 0, end: max(rails.end, 1) }
+  for standing in siding.standings {
+    shown.start = min(shown.start, standing.span.start)
+    shown.end = max(shown.end, standing.span.end)
   }
 
+  strip = Strip { shown }
   var parts: List<Html> = [strip.stroke(rails, "no-standing")]
   for (span, class) in clear_parts(siding) { parts.push(strip.stroke(span, class)) }
   var y = verdict_y
-  if siding.standing is some(standing) {
+  for standing in siding.standings {
     parts.append(strip.train(standing, survey.yard.fleet.locomotive.length))
     for row in verdict_rows(survey, standing) {
       parts.push(label(vec2(margin, y), if standing.fits() { "good" } else { "bad" }, row))

@@ -170,7 +170,7 @@ test "a viewer doesn't have to paint every train again for each close-up" {
 test "a close-up holds every vehicle that's in view, and none that's far out of it" {
   var yard = any_yard(each(Shape.all), each(0..3))
   for track in yard.tracks.filter(track => track.role is :siding(_)) {
-    yard.trains[track.name] = Train { name: "Ore", locomotives: 0, cars: 40, at: 0 }
+    yard.trains[track.name] = [Train { name: "Ore", locomotives: 0, cars: 40, at: 0 }]
   }
 
   surveyed = Survey(yard)

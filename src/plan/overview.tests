@@ -19,7 +19,7 @@ fn any_plan() -> Plan {
   var yard = any_yard(each(Shape.all), each(0..3))
   for track in yard.tracks {
     if track.role is :siding(_) {
-      yard.trains[track.name] = Train { name: "Ore", locomotives: 2, cars: 5, at: 12.5 }
+      yard.trains[track.name] = [Train { name: "Ore", locomotives: 2, cars: 5, at: 12.5 }]
     }
   }
 

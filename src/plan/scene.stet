@@ -129,19 +129,18 @@ fn Scene.buffer_stop(self, end: Pose) -> Html {
 
 // Only the vehicles that are wholly on the siding's rails are drawn.
 fn train_bodies(siding: Siding, chain: Chain, vehicles: Fleet) -> List<Body> {
-  standing = siding.standing else return []
   rails = Span { start: 0, end: units.to_meters(chain.length()) }
-  var drawn = List<Body>(), start = standing.span.start
-  for index in 0..standing.train.locomotives + standing.train.cars {
-    is_locomotive = index < standing.train.locomotives
-    vehicle = if is_locomotive { vehicles.locomotive } else { vehicles.car }
-    span = Span { start, end: start + vehicle.length }
-    start = span.end
-    if not rails.covers(span) { continue }
-    is_inside = siding.limits is some(limits) and limits.covers(span)
-    class = if not is_inside { "outside" } else if is_locomotive { "locomotive" } else { "car" }
-    shape = overhang.body_at(chain, vehicle, F64(span.start + span.end) / 2.0)
-    drawn.push(Body { shape, class })
+  var drawn = List<Body>()
+  for standing in siding.standings {
+    for index in 0..standing.train.vehicle_count() {
+      (vehicle, span) = standing.train.vehicle(index, standing.span.start, vehicles)
+      if not rails.covers(span) { continue }
+      is_locomotive = index < standing.train.locomotives
+      is_inside = siding.limits is some(limits) and limits.covers(span)
+      class = if not is_inside { "outside" } else if is_locomotive { "locomotive" } else { "car" }
+      shape = overhang.body_at(chain, vehicle, F64(span.start + span.end) / 2.0)
+      drawn.push(Body { shape, class })
+    }
   }
 
   drawn
