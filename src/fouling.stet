@@ -16,7 +16,7 @@ import ./units { Meters, Span }
 const resolution: Meters = 0.01
 
 // Clearance is judged to the nearest millimeter, so tracks at exactly the least spacing are clear.
-const rounding_allowance = 0.0005
+pub const rounding_allowance = 0.0005
 
 // Between two positions that are this close, and foul the very same passing vehicle, all count as
 // fouling. That saves searching the inside of a foul a centimeter at a time.
