@@ -113,6 +113,7 @@ pub fn describe_verdict(standing: Standing, layout: Layout) -> Text {
     :too_long(excess) => "DOES NOT FIT: {figure(excess)} m too long"
     :misplaced(overrun) => "DOES NOT FIT: {figure(overrun)} m past a limit"
     :nowhere_to_stand => "DOES NOT FIT: nowhere to stand clear"
+    :too_close(other_train) => "DOES NOT FIT: too close to {other_train}"
   }
 }
 

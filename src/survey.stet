@@ -6,6 +6,7 @@ import ./geometry { Chain }
 import ./layout { Layout, Line, Terminus }
 import ./limits { Foul }
 import ./routes { Network }
+import ./spacing { Spacing }
 import ./trains { Standing, Train }
 import ./units { Meters, Span, to_meters }
 import ./yard { Yard }
@@ -54,25 +55,27 @@ spec fn Siding.is_measured_for(self, vehicles: Fleet) -> Bool {
     and coupled_length(vehicles, @locomotives, cars + 1) > usable
 }
 
-// Whether the listed trains, and no others, stand here in order, each with its verdict.
+// Whether the listed trains, and no others, stand here in order, each with its verdict. One that
+// has the siding to itself is too close to nothing.
 spec fn Siding.judges_all(self, listed: [Train], vehicles: Fleet) -> Bool {
   @standings.size == listed.size
+    and (if listed.size == 1 { @standings[0].verdict is not :too_close(_) })
     and every index, train in listed { @judges(@standings[index], train, vehicles) }
 }
 
-// Whether the train stands at its full length, and is said to fit exactly when it's between the
-// limits. One that may stand anywhere fits if it's short enough.
+// Whether the train stands at its full length, and fits, or is only too close to another, exactly
+// when it's between the limits. One that may stand anywhere is between them if it's short enough.
 spec fn Siding.judges(self, standing: Standing, train: Train, vehicles: Fleet) -> Bool {
   whole = coupled_length(vehicles, train.locomotives, train.cars)
   standing.train == train
     and standing.span.end - standing.span.start == whole
     and (if train.at is some(at) { standing.span.start == at })
-    and (standing.verdict is :fits(_))
+    and (standing.verdict is :fits(_) | :too_close(_))
       == (@limits is some(span)
         and span.start <= standing.span.start
         and standing.span.end <= span.end)
     and if train.at is none and @limits is some(span) {
-      (standing.verdict is :fits(_)) == (whole <= span.end - span.start)
+      (standing.verdict is :fits(_) | :too_close(_)) == (whole <= span.end - span.start)
     }
 }
 
@@ -226,7 +229,8 @@ fn survey_siding(
   zones = traffic.fouling_zones(laid, line, vehicles.car, yard.clearance, allowed)
     + traffic.fouling_zones(laid, line, vehicles.locomotive, yard.clearance, allowed)
   listed = yard.trains_on(laid.lines[line].name)
-  Siding(line, laid.lines[line].chain, room, zones, allowed, vehicles, locomotives, listed)
+  chain = laid.lines[line].chain
+  Siding(line, chain, room, zones, allowed, vehicles, yard.clearance, locomotives, listed)
 }
 
 // A train stops short of where the rails end, on its own line or beyond a switch.
@@ -262,6 +266,7 @@ fn Siding.new(
   zones: [Zone],
   allowed: [Size],
   vehicles: Fleet,
+  clearance: Meters,
   locomotives: Count,
   listed: [Train],
 ) -> Siding {
@@ -286,7 +291,11 @@ fn Siding.new(
   claim result.may_block
     == allowed.map(other => Blockable { line: other, fouls: fouls_of(zones, other) })
   claim result.standings
-    == listed.map(train => trains.stand(train, vehicles, result.limits, result.may_block))
+    == trains.share(
+      listed.map(train => trains.stand(train, vehicles, result.limits, result.may_block)),
+      result.limits.map(span => span.length()) else 0,
+      Spacing { chain, vehicles, clearance },
+    )
 
   // A stretch that's said to block nothing is between the limits, and clear of every foul.
   claim every stretch in result.blocking_nothing {
@@ -318,7 +327,11 @@ fn Siding.new(
     } else {
       none
     },
-    standings: listed.map(train => trains.stand(train, vehicles, found, tracks)),
+    standings: trains.share(
+      listed.map(train => trains.stand(train, vehicles, found, tracks)),
+      found.map(span => span.length()) else 0,
+      Spacing { chain, vehicles, clearance },
+    ),
     may_block: tracks,
     blocking_nothing: unblocking.map(span => Stretch {
       span,

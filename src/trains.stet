@@ -1,6 +1,7 @@
-// Stands a train on its siding, and judges whether it fits.
+// Stands trains on their siding, and judges whether each fits.
 import ./blocking { Blockable }
 import ./fleet { Count, Fleet, Vehicle, coupled_length }
+import ./spacing { Spacing }
 import ./units { Meters, Span }
 
 // The locomotives are at the end that's nearer the siding's start. `at` is where that end stands,
@@ -26,8 +27,10 @@ pub type Verdict =
   | too_long(excess: Meters)
   | misplaced(overrun: Meters)  // It's short enough, but it stands past a limit.
   | nowhere_to_stand
+  // Both are between the limits, without the clearance between them.
+  | too_close(other_train: Text)
 
-// Only `stand` makes these, so a verdict is always about the span that's drawn.
+// Only this module makes these, so a verdict is always about the span that's drawn.
 pub type Standing {
   pub readonly train: Train,
   pub readonly span: Span,
@@ -37,8 +40,8 @@ pub type Standing {
 
 pub fn Standing.fits(self) -> Bool { @verdict is :fits(_) }
 
-// A train with no position of its own stands where it blocks the fewest of the tracks. If it's too
-// long, it's drawn up to the far limit.
+// Judges a train as if it had the siding to itself. With no position of its own, it stands where it
+// blocks the fewest of the tracks. If it's too long, it's drawn up to the far limit.
 pub fn stand(train: Train, vehicles: Fleet, limits: Span?, tracks: [Blockable]) -> Standing {
   spec whole = coupled_length(vehicles, train.locomotives, train.cars)
   claim result.train == train
@@ -83,6 +86,7 @@ pub fn stand(train: Train, vehicles: Fleet, limits: Span?, tracks: [Blockable]) 
         and (result.span.start + overrun == span.start or result.span.end - overrun == span.end)
     }
     :nowhere_to_stand => limits is none
+    :too_close(_) => false
   }
 
   length = vehicles.locomotive.length * train.locomotives + vehicles.car.length * train.cars
@@ -99,4 +103,33 @@ fn judge(occupied: Span, limits: Span?) -> Verdict {
   if spare < 0 { return :too_long(-spare) }
   overrun = max(span.start - occupied.start, occupied.end - span.end)
   if overrun > 0 { :misplaced(overrun) } else { :fits(spare) }
+}
+
+// Judges a siding's trains together, given what `stand` says of each alone. Two that are too close
+// both lose their places, so which trains fit doesn't depend on the order that they're listed in.
+pub fn share(alone: [Standing], usable: Meters, spacing: Spacing) -> List<Standing> {
+  spaced = List.filled_by(alone.size, index => {
+    other = find_too_close(alone, index, spacing) else return alone[index]
+    Standing { ..alone[index], verdict: :too_close(alone[other].train.name), blocks: [] }
+  })
+
+  spare = usable - spaced.sum(standing => if standing.fits() { standing.span.length() } else { 0 })
+  spaced.map(standing => {
+    if standing.fits() { Standing { ..standing, verdict: :fits(spare) } } else { standing }
+  })
+}
+
+// The quick test goes first for all of the trains, so that a heap of them needs no geometry.
+fn find_too_close(alone: [Standing], index: Int, spacing: Spacing) -> Int? {
+  one = alone[index]
+  if not one.fits() { return none }
+  for at, other in alone {
+    if at != index and other.fits() and spacing.is_close_by_rail(one, other) { return at }
+  }
+
+  for at, other in alone {
+    if at != index and other.fits() and spacing.is_close_by_air(one, other) { return at }
+  }
+
+  none
 }

@@ -1,4 +1,5 @@
-import ./fleet { Vehicle }
+import vectors { vec2 }
+import ./geometry { Chain, Pose, Segment }
 
 const ore = Fleet {
   car: Vehicle { length: 11, width: 3.3, bogie_spacing: 7 },
@@ -23,3 +24,35 @@ test "a train that's short enough still has to stand between the limits" {
 }
 
 expect verdict(none, none) == :nowhere_to_stand
+
+// Each cut is so many cars at a place, on a straight with limits at 3 and 497 m.
+fn shared_verdicts(cuts: [(Count, Meters)]) -> List<Verdict> {
+  chain = Chain([Segment { start: Pose { point: vec2(0.0, 0.0), heading: 0.0 }, length: 500.0 }])
+  alone = List.filled_by(cuts.size, index => {
+    (cars, at) = cuts[index]
+    stand(
+      Train { name: "T{index}", locomotives: 0, cars, at },
+      ore,
+      Span { start: 3, end: 497 },
+      [],
+    )
+  })
+
+  share(alone, 494, Spacing { chain, vehicles: ore, clearance: 0.5 })
+    .map(standing => standing.verdict)
+}
+
+test "trains that leave just the clearance share what's to spare, and any closer neither fits" {
+  expect shared_verdicts([(10, 100), (2, 210.5)]) == [:fits(362), :fits(362)]
+  at: Meters = each(210.499, 210, 150, 100, 77.501)
+  expect shared_verdicts([(10, 100), (2, at)]) == [:too_close("T1"), :too_close("T0")]
+}
+
+test "a long train is too close to each that's inside it, and none of them takes up room" {
+  expect shared_verdicts([(1, 200), (4, 400), (1, 50), (30, 10)])
+    == [:too_close("T3"), :fits(450), :too_close("T3"), :too_close("T0")]
+}
+
+test "a train that's too long or past a limit keeps its verdict, and changes no other" {
+  expect shared_verdicts([(4, 2), (4, 20), (45, 3)]) == [:misplaced(1), :fits(450), :too_long(1)]
+}
