@@ -205,52 +205,64 @@ const iron_ore = """
   """
 
 fn expect_outcome(yard: Str, expected: CommandResult) {
+  expect_file_outcome("{iron_ore}\n{yard}", expected)
+}
+
+fn expect_file_outcome(file: Str, expected: CommandResult) {
   with_tool(() => {
-    write_file("a.yard", "{iron_ore}\n{yard}")
+    write_file("a.yard", file)
     expect run_command("a.yard") == expected
   })
 }
 
+const gidgee = """
+  yard Gidgee passing loop
+  track Main at 0 0 heading 0
+    straight 100
+    switch W facing left radius 300 angle 8
+    straight 2950
+    switch E trailing left radius 300 angle 8
+    straight 100
+  siding Loop from W locomotives 3
+    curve right radius 300 angle 8
+    straight 1200
+    switch S facing left radius 190 angle 10
+    straight adjustable
+    curve right radius 300 angle 8
+    join E
+  siding Spur from S locomotives 0
+    curve right radius 190 angle 10
+    straight 150
+    buffer
+  allow Loop to block Spur
+  """
+
+const gidgee_tables = """
+  Gidgee passing loop
+
+  Track       Rails  Adjustable straight  End
+  Main   3233.912 m                    -  open
+  Loop   3034.456 m           1633.659 m  closed
+  Spur    216.323 m                    -  buffer stop
+
+  Siding   Stopping limits    Usable  Capacity
+  Loop    49.4 to 2985.1 m  2935.7 m  263 cars + 3 locomotives
+  Spur     39.3 to 211.3 m     172 m  15 cars
+
+  Siding    Blocking nothing    Usable  Capacity
+  Loop      49.4 to 1264.7 m  1215.3 m  105 cars + 3 locomotives
+  Loop    1323.6 to 2985.1 m  1661.5 m  146 cars + 3 locomotives
+
+  """
+
 test "a long train stands across a spur's switch" with scenarios {
   yard = """
-    yard Gidgee passing loop
-    track Main at 0 0 heading 0
-      straight 100
-      switch W facing left radius 300 angle 8
-      straight 2950
-      switch E trailing left radius 300 angle 8
-      straight 100
-    siding Loop from W locomotives 3
-      curve right radius 300 angle 8
-      straight 1200
-      switch S facing left radius 190 angle 10
-      straight adjustable
-      curve right radius 300 angle 8
-      join E
-    siding Spur from S locomotives 0
-      curve right radius 190 angle 10
-      straight 150
-      buffer
-    allow Loop to block Spur
+    {gidgee}
     train Ore on Loop locomotives 3 cars 240
     train Defects on Spur locomotives 0 cars 6
     """
   stdout = """
-    Gidgee passing loop
-
-    Track       Rails  Adjustable straight  End
-    Main   3233.912 m                    -  open
-    Loop   3034.456 m           1633.659 m  closed
-    Spur    216.323 m                    -  buffer stop
-
-    Siding   Stopping limits    Usable  Capacity
-    Loop    49.4 to 2985.1 m  2935.7 m  263 cars + 3 locomotives
-    Spur     39.3 to 211.3 m     172 m  15 cars
-
-    Siding    Blocking nothing    Usable  Capacity
-    Loop      49.4 to 1264.7 m  1215.3 m  105 cars + 3 locomotives
-    Loop    1323.6 to 2985.1 m  1661.5 m  146 cars + 3 locomotives
-
+    {gidgee_tables}
     Train    Siding  Consist                           Stands at  Verdict
     Ore      Loop    240 cars + 3 locomotives  301.3 to 2985.1 m  fits, with 251.9 m to spare; blocks Spur
     Defects  Spur    6 cars                     145.9 to 211.3 m  fits, with 106.6 m to spare
@@ -507,4 +519,164 @@ test "an allow line that can't be used is refused by its number" with scenarios 
     ("{road}\nallow Road to block Fuel\n{fuel}", "10: no track named Fuel is listed above"),
   )
   expect_outcome(yard, refusal("a.yard:{message}"))
+}
+
+test "two rakes share a loop, one on each side of a spur's switch" with scenarios {
+  yard = """
+    {gidgee}
+    train Rake-A on Loop locomotives 2 cars 100 at 100
+    train Rake-B on Loop locomotives 2 cars 120 at 1500
+    """
+  stdout = """
+    {gidgee_tables}
+    Train   Siding  Consist                          Stands at  Verdict
+    Rake-A  Loop    100 cars + 2 locomotives   100 to 1235.2 m  fits, with 447.3 m to spare
+    Rake-B  Loop    120 cars + 2 locomotives  1500 to 2853.2 m  fits, with 447.3 m to spare
+
+    """
+  expect_outcome(yard, CommandResult { stdout })
+}
+
+test "each train on a siding names only what it blocks itself" with scenarios {
+  yard = """
+    {gidgee}
+    train Ore on Loop locomotives 2 cars 120 at 400
+    train Defects on Spur locomotives 0 cars 6
+    train Ballast on Loop locomotives 1 cars 30 at 2500
+    """
+  stdout = """
+    {gidgee_tables}
+    Train    Siding  Consist                          Stands at  Verdict
+    Ore      Loop    120 cars + 2 locomotives   400 to 1753.2 m  fits, with 1232.9 m to spare; blocks Spur
+    Ballast  Loop    30 cars + 1 locomotive    2500 to 2849.6 m  fits, with 1232.9 m to spare
+    Defects  Spur    6 cars                    145.9 to 211.3 m  fits, with 106.6 m to spare
+
+    """
+  expect_outcome(yard, CommandResult { stdout })
+}
+
+const storage: Text = """
+  yard Storage roads
+  {settings}
+  siding North at 0 10 heading 0 locomotives 1
+    straight 500
+    buffer
+  siding South at 0 0 heading 0 locomotives 0
+    straight 300
+    buffer
+  """
+
+const storage_tables = """
+  Storage roads
+
+  Track      Rails  Adjustable straight  End
+  North  500.000 m                    -  buffer stop
+  South  300.000 m                    -  buffer stop
+
+  Siding  Stopping limits  Usable  Capacity
+  North        3 to 497 m   494 m  42 cars + 1 locomotive
+  South        3 to 297 m   294 m  26 cars
+
+  """
+
+test "trains are reported by siding, and then as they're listed" with scenarios {
+  yard = """
+    {storage}
+    train Scrap on South locomotives 0 cars 5 at 200
+    train Wheels on North locomotives 0 cars 8 at 200.25
+    train Brakes on North locomotives 0 cars 10 at 387
+    train Spares on South locomotives 0 cars 4 at 20
+    train Shunter on North locomotives 1 cars 0 at 3
+    """
+  stdout = """
+    {storage_tables}
+    Train    Siding  Consist                         Stands at  Verdict
+    Wheels   North   8 cars                 200.25 to 288.25 m  fits, with 274 m to spare
+    Brakes   North   10 cars                      387 to 497 m  fits, with 274 m to spare
+    Shunter  North   0 cars + 1 locomotive           3 to 25 m  fits, with 274 m to spare
+    Scrap    South   5 cars                       200 to 255 m  fits, with 195 m to spare
+    Spares   South   4 cars                         20 to 64 m  fits, with 195 m to spare
+
+    """
+  expect_file_outcome(yard, CommandResult { stdout })
+}
+
+test "a train that's past a limit takes nothing from what's to spare" with scenarios {
+  yard = """
+    yard Crossing loop
+    {settings}
+    {passing_loop}
+    train Ore on Loop locomotives 1 cars 10 at 50
+    train Fuel on Loop locomotives 1 cars 6 at 350
+    """
+  stdout = """
+    Crossing loop
+
+    Track      Rails  Adjustable straight  End
+    Main   569.991 m                    -  open
+    Loop   470.698 m            331.072 m  closed
+
+    Siding  Stopping limits   Usable  Capacity
+    Loop    39.3 to 431.4 m  392.1 m  31 cars + 2 locomotives
+
+    Train  Siding  Consist                    Stands at  Verdict
+    Ore    Loop    10 cars + 1 locomotive   50 to 182 m  fits, with 260.1 m to spare
+    Fuel   Loop    6 cars + 1 locomotive   350 to 438 m  DOES NOT FIT: 6.6 m past a limit
+
+    """
+  expect_file_outcome(yard, CommandResult { exit_code: 1, stdout })
+}
+
+test "the first of three trains is a millimeter past a limit" with scenarios {
+  yard = """
+    {storage}
+    train Early on North locomotives 0 cars 4 at 2.999
+    train Middle on North locomotives 1 cars 9 at 150
+    train Late on North locomotives 0 cars 7 at 400
+    """
+  stdout = """
+    {storage_tables}
+    Train   Siding  Consist                        Stands at  Verdict
+    Early   North   4 cars                 2.999 to 46.999 m  DOES NOT FIT: 0.001 m past a limit
+    Middle  North   9 cars + 1 locomotive       150 to 271 m  fits, with 296 m to spare
+    Late    North   7 cars                      400 to 477 m  fits, with 296 m to spare
+
+    """
+  expect_file_outcome(yard, CommandResult { exit_code: 1, stdout })
+}
+
+test "a train with no place can't join others, or be joined" with scenarios {
+  joining = """
+    train Wheels on North locomotives 0 cars 8 at 20
+    train Brakes on North locomotives 0 cars 4 at 200
+    train Shunter on North locomotives 1 cars 0
+    train Scrap on South locomotives 0 cars 5
+    """
+  joined = """
+    train Wheels on North locomotives 0 cars 8
+    train Scrap on South locomotives 0 cars 5
+    train Brakes on North locomotives 0 cars 4 at 20
+    train Shunter on North locomotives 1 cars 0 at 200
+    """
+  expected = refusal("a.yard:14: to share North, each train needs an 'at'")
+  expect_file_outcome("{storage}\n{each(joining, joined)}", expected)
+}
+
+test "two trains without the clearance between them don't fit, and name nothing that they block"
+    with scenarios {
+  yard = """
+    {gidgee}
+    train Rake-A on Loop locomotives 2 cars 120 at 100
+    train Rake-B on Loop locomotives 2 cars 100 at 1453.7
+    train Ballast on Loop locomotives 0 cars 10 at 2800
+    """
+  stdout = """
+    {gidgee_tables}
+    Train    Siding  Consist                            Stands at  Verdict
+    Rake-A   Loop    120 cars + 2 locomotives     100 to 1453.2 m  DOES NOT FIT: too close to Rake-B
+    Rake-B   Loop    100 cars + 2 locomotives  1453.7 to 2588.9 m  DOES NOT FIT: too close to Rake-A
+    Ballast  Loop    10 cars                       2800 to 2909 m  fits, with 2826.7 m to spare
+
+    """
+  expect_outcome(yard, CommandResult { exit_code: 1, stdout })
 }

@@ -184,17 +184,22 @@ fn Draft.read_siding_name(self, edit line: Statement) -> Text {
   name
 }
 
-// A siding takes one train, or two could each be said to fit in the same place.
 fn Draft.add_train(edit self, edit line: Statement) {
   name = line.word("a name")
   line.keyword("on")
   siding = @read_siding_name(edit line)
-  if @trains.has(siding) { fail line.mistake("there's already a train on {siding}") }
   locomotives = read_count(edit line, "locomotives")
   cars = read_count(edit line, "cars")
   if locomotives + cars == 0 { fail line.mistake("a train needs a locomotive or a car") }
   at = if line.accept("at") { some(line.meters(0, max_coordinate)) } else { none }
-  @trains[siding] = [Train { name, locomotives, cars, at }]
+
+  // Of the trains that are there, only the first can be without an `at`.
+  edit listed = @trains.get_or_insert(siding, [])
+  if listed.first() is some(first) and (first.at is none or at is none) {
+    fail line.mistake("to share {siding}, each train needs an 'at'")
+  }
+
+  listed.push(Train { name, locomotives, cars, at })
 }
 
 fn Draft.add_permit(edit self, edit line: Statement) {

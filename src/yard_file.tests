@@ -75,17 +75,29 @@ test "a vehicle has to be able to stand on the track" {
   expect mistake_after("radius 200", "radius 21").starts_with("7: expected meters from 22 to")
 }
 
-test "a train needs a siding to itself" {
+test "a train needs a siding, and has it to itself unless it has a place" {
   ore = "train Ore on Loop locomotives 2 cars 30"
   expect yard_of("{passing_loop}\n{ore} at 45.5").trains["Loop"]
     == [Train { name: "Ore", locomotives: 2, cars: 30, at: 45.5 }]
   (lines, mistake) = each(
-    ("{ore}\n{ore}", "17: there's already a train on Loop"),
+    ("{ore}\n{ore}", "17: to share Loop, each train needs an 'at'"),
     (ore.replace("Loop", "Main"), "16: no siding named Main is listed above"),
     (ore.replace("2 cars 30", "0 cars 0"), "16: a train needs a locomotive or a car"),
     (ore.replace("30", "-1"), "16: expected a whole number from 0 to 100000, but found '-1'"),
   )
   expect mistake_after("join E", "join E\n{lines}") == mistake
+}
+
+test "the first line that would have a train with no place share a siding is refused" {
+  places = [each("", "at 300"), each("", "at 50"), each("", "at 50")]
+  lines = places.map(place => Text("train Cut on Loop locomotives 0 cars 1 {place}")).join("\n")
+  if places.find("") is some(index) {
+    expect mistake_after("join E", "join E\n{lines}")
+      == "{16 + max(index, 1)}: to share Loop, each train needs an 'at'"
+  } else {
+    expect yard_of("{passing_loop}\n{lines}").trains["Loop"].filter_map(train => train.at)
+      == [300, 50, 50]
+  }
 }
 
 const with_spare = "join E\nsiding Spare at 0 50 heading 0 locomotives 0\nstraight 100"
