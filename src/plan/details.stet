@@ -19,6 +19,7 @@ import ./shapes { Band, box, gap_marker, label, limit_marker, margin, px, rule, 
 const band_height = 176.0
 const strip_width = 760.0
 const strip_y = 104.0
+const train_y = 86.0
 const verdict_y = 159.0
 const row_height = 20.0
 const window_size: Point = vec2(350.0, 124.0)
@@ -118,6 +119,9 @@ fn Strip.locate(self, distance: Meters, y: F64) -> Point {
   vec2(margin + strip_width * F64(distance - @shown.start) / F64(@shown.length()), y)
 }
 
+// Returns where the words begin that are about a span drawn at this height.
+fn Strip.beside(self, span: Span, y: F64) -> Point { @locate(span.end, y) + vec2(8.0, 4.5) }
+
 fn Strip.stroke(self, span: Span, class: Str, y: F64 = strip_y) -> Html {
   line = rule(@locate(span.start, y), @locate(span.end, y), class)
   "<g stroke-width='12'>{line}</g>"
@@ -136,11 +140,17 @@ fn strip_diagram(survey: Survey, siding: Siding) -> Band {
   strip = Strip { shown }
   var parts: List<Html> = [strip.stroke(rails, "no-standing")]
   for (span, class) in clear_parts(siding) { parts.push(strip.stroke(span, class)) }
-  var y = verdict_y
+  locomotive_length = survey.yard.fleet.locomotive.length
+  is_shared = siding.standings.size > 1
+  var y = if is_shared { verdict_y + row_height } else { verdict_y }
   for standing in siding.standings {
-    parts.append(strip.train(standing, survey.yard.fleet.locomotive.length))
-    for row in verdict_rows(survey, standing) {
-      parts.push(label(vec2(margin, y), if standing.fits() { "good" } else { "bad" }, row))
+    parts.append(strip.train(standing, locomotive_length, train_y))
+
+    // Trains that share the siding are each drawn again below the close-ups, beside their verdicts.
+    if is_shared { parts.append(strip.train(standing, locomotive_length, y)) }
+    for row in verdict_rows(survey, standing, is_shared) {
+      at = if is_shared { strip.beside(standing.span, y) } else { vec2(margin, y) }
+      parts.push(label(at, if standing.fits() { "good" } else { "bad" }, row))
       y += row_height
     }
   }
@@ -150,7 +160,7 @@ fn strip_diagram(survey: Survey, siding: Siding) -> Band {
   for part in siding.blocking_parts() {
     parts.extend([strip.stroke(part.span, "blocking"), strip.stroke(part.span, "blocking", y)])
     for row in part_rows(survey, part) {
-      parts.push(label(strip.locate(part.span.end, y) + vec2(8.0, 4.5), "", row))
+      parts.push(label(strip.beside(part.span, y), "", row))
       y += row_height
     }
   }
@@ -175,11 +185,16 @@ fn wrapped(words: Str, max_letters: F64) -> List<Text> {
   wrapping.at_spaces(words, max_letters, word => F64(unicode.display_width(word)))
 }
 
-// A long list of blocked tracks mustn't run into the close-ups' captions.
-fn verdict_rows(survey: Survey, standing: Standing) -> List<Text> {
+// A long verdict mustn't run into the close-ups' captions, or off the sheet. A shared siding's
+// trains are given their places, since they may have the same name and be too small to see.
+fn verdict_rows(survey: Survey, standing: Standing, is_shared: Bool) -> List<Text> {
   train = standing.train
   consist = report.describe_consist(train.locomotives, train.cars)
   words = "Train {train.name} ({consist}) {report.describe_verdict(standing, survey.layout)}"
+  if is_shared {
+    return wrapped("{report.describe_span(standing.span)}: {words}", 110.0)
+  }
+
   if standing.blocks.is_empty() { [words] } else { wrapped(words, 110.0) }
 }
 
@@ -189,9 +204,9 @@ fn part_rows(survey: Survey, part: BlockingPart) -> List<Text> {
   wrapped("{place} {report.describe_blocked(part.lines, survey.layout)}", 90.0)
 }
 
-fn Strip.train(self, standing: Standing, locomotive_length: Meters) -> List<Html> {
+fn Strip.train(self, standing: Standing, locomotive_length: Meters, y: F64) -> List<Html> {
   train = standing.train
-  front = @locate(standing.span.start, strip_y - 24.0)
+  front = @locate(standing.span.start, y - 6.0)
   coupling = @locate(standing.span.start + locomotive_length * train.locomotives, front.y)
   rear = @locate(standing.span.end, front.y)
   [

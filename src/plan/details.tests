@@ -322,3 +322,50 @@ test "a yard with no allow line keeps its wording, even where a limit is at a to
   yard.fleet.car = yard.fleet.locomotive
   expect sheet.draw(Survey(yard)).contains(">Limit at 0 m, for the end of the rails<")
 }
+
+test "a shared siding's strip has every train, and then each again beside its own verdict" {
+  [strip, next] = details_of("""
+    siding Road at 0 0 heading 0 locomotives 0
+      straight 300
+    track West at 100 -50 heading 90
+      straight 100
+    siding Next at 0 200 heading 0 locomotives 0
+      straight 300
+    allow Road to block West
+    train Ore on Road locomotives 1 cars 5 at 50
+    train Late on Road locomotives 1 cars 3 at 280
+    train Cut on Road locomotives 0 cars 2 at 160
+    train Cut on Road locomotives 0 cars 2 at 150
+    """)
+    else panic("there are two sidings")
+  verdicts = strip.marks.filter(mark => mark.class is "good" | "bad")
+  expect words_of(Panel { marks: verdicts }) == [
+    "good: 50 to 127 m: Train Ore (5 cars + 1 locomotive) fits, with 217 m to spare; blocks West",
+    "bad: 280 to 335 m: Train Late (3 cars + 1 locomotive) DOES NOT FIT: 38 m past a limit",
+    "bad: 160 to 182 m: Train Cut (2 cars) DOES NOT FIT: too close to Cut",
+    "bad: 150 to 172 m: Train Cut (2 cars) DOES NOT FIT: too close to Cut",
+  ]
+
+  cars = of_class(strip.marks, "car")
+  expect cars.size == 8 and cars.all(mark => mark.last().x <= margin + strip_width + 0.01)
+  for index, expected in [(72.0, 127.0), (302.0, 335.0), (160.0, 182.0), (150.0, 172.0)] {
+    (on_strip, again) = (cars[2 * index], cars[2 * index + 1])
+    expect extent(strip, on_strip, 300.0) == expected and extent(strip, again, 300.0) == expected
+    expect on_strip.first().y == cars[0].first().y
+    words = verdicts[index].first()
+    expect 0.0 < words.x - again.last().x < 10.0 and again.first().y < words.y < again.last().y
+  }
+
+  // The rows are clear of the close-ups' captions, each other, the part that blocks and the next
+  // band.
+  captions = of_class(strip.marks, "note").last_items(1)
+  rows = captions + verdicts + of_class(strip.marks, "") + [next.marks[1]]
+  expect every index in 1..rows.size { rows[index].first().y >= rows[index - 1].first().y + 15.0 }
+}
+
+test "a train that has its siding to itself is drawn once, with its verdict at the margin" {
+  strip = details_of("{passing_loop}\ntrain Ore on Loop locomotives 2 cars 10 at 100")[0]
+  expect of_class(strip.marks, "car").size == 1
+  offset = of_class(strip.marks, "good")[0].first() - of_class(strip.marks, "divider")[0].first()
+  expect (offset - vec2(0.0, 159.0)).length() < 0.01
+}
