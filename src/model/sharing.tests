@@ -1,0 +1,148 @@
+// Checks yards whose trains share sidings against the slow model.
+import random
+import ../plan/sheet
+import ../plan/viewer { panels }
+import ../report
+import ../survey { Siding, Survey }
+import ../trains { Train }
+import ../units { Meters, Span }
+import ../yard { Yard }
+import ./clearance { air_between, outline }
+import ./permits { any_permitting_yard }
+import ./rails { Road, Spot, lay_roads }
+import ./yards { Shape }
+
+fn span_of(train: Train, yard: Yard) -> Span {
+  start = train.at else panic("each of these trains has a place")
+  length = yard.fleet.locomotive.length * train.locomotives + yard.fleet.car.length * train.cars
+  Span { start, end: start + length }
+}
+
+// Short trains stand all along each siding's rails, and are listed in any order. Most are about the
+// clearance apart, and a few overlap.
+fn any_sharing_yard(shape: Shape, seed: Int) -> Yard {
+  var yard = any_permitting_yard(shape, seed), rng = random.new(seed * 100 + Int(shape))
+  for road in lay_roads(yard).filter(road => road.track.role is :siding(_)) {
+    var listed = List<Train>(), at = Meters(0)
+    while listed.size < 2 or F64(at) < road.length() {
+      locomotives = rng.below(2)
+      cars = 1 - locomotives + rng.below(2)
+      train = Train { name: "{road.track.name}/{listed.size}", locomotives, cars, at }
+      gap = if rng.chance(0.1) { -rng.below(7000) } else { rng.below(2000) - 100 }
+      at = span_of(train, yard).end + yard.clearance + Meters.units(gap)
+      listed.push(train)
+    }
+
+    rng.shuffle(edit listed)
+    yard.trains[road.track.name] = listed
+  }
+
+  yard
+}
+
+data Parked { name: Text, span: Span, bodies: List<[Spot; 4]> }
+
+fn park(train: Train, road: Road, yard: Yard) -> Parked {
+  span = span_of(train, yard)
+  consist =
+    List.filled(train.locomotives, yard.fleet.locomotive) + List.filled(train.cars, yard.fleet.car)
+  var bodies = List<[Spot; 4]>(), front = F64(span.start)
+  for vehicle in consist {
+    bodies.push(outline(road.rails, vehicle, front + F64(vehicle.length) / 2.0))
+    front += F64(vehicle.length)
+  }
+
+  Parked { name: train.name, span, bodies }
+}
+
+// Returns the least room between the trains, along the rails or between any two vehicles.
+fn room_between(one: Parked, other: Parked) -> F64 {
+  var least = F64(max(one.span.start, other.span.start) - min(one.span.end, other.span.end))
+  for body in one.bodies {
+    for near in other.bodies { least = min(least, air_between(body, near)) }
+  }
+
+  least
+}
+
+test "a train between the limits fits just when it leaves the clearance to the others there" {
+  set_time_limit(120s)
+  yard = any_sharing_yard(each(Shape.all), each(0..16))
+  roads = lay_roads(yard)
+  clearance = F64(yard.clearance)
+  for siding in Survey(yard).sidings {
+    limits = siding.limits else continue
+    road = roads[siding.line]
+    parked = yard.trains[road.track.name].map(train => park(train, road, yard))
+    inside =
+      parked.filter(train => limits.start <= train.span.start and train.span.end <= limits.end)
+    taken = siding.standings
+      .filter(standing => standing.fits())
+      .sum(standing => span_of(standing.train, yard).length())
+    for index, one in parked {
+      verdict = siding.standings[index].verdict
+      others = inside.filter(other => other.name != one.name)
+      expect (verdict is :fits(_) | :too_close(_)) == (others.size < inside.size)
+      if verdict is :fits(spare) {
+        expect spare >= 0 and spare == limits.length() - taken
+        expect others.all(other => room_between(one, other) >= clearance - 0.003)
+      }
+
+      if verdict is :too_close(name) {
+        expect others.any(
+          other => other.name == name and room_between(one, other) < clearance + 0.003
+        )
+      }
+    }
+  }
+}
+
+test "sharing changes no limit, nor what a train blocks, nor why it wouldn't fit alone" {
+  set_time_limit(120s)
+  yard = any_sharing_yard(each(Shape.all), each(0..6))
+  empty = Survey(Yard { ..yard, trains: Map() }).sidings
+  for index, siding in Survey(yard).sidings {
+    expect Siding { ..siding, standings: [] } == empty[index]
+    for standing in siding.standings {
+      alone = trains.stand(standing.train, yard.fleet, siding.limits, siding.may_block)
+      expect standing.blocks == if standing.fits() { alone.blocks } else { [] }
+      if not alone.fits() { expect standing == alone }
+    }
+  }
+}
+
+test "every train is drawn, and has one verdict that's the same in the report and on the plan" {
+  set_time_limit(120s)
+  yard = any_sharing_yard(each(Shape.all), each(0..3))
+  surveyed = Survey(yard)
+  bands = panels(sheet.draw(surveyed))
+
+  // Only a train's name has a slash in it.
+  var names = List<Text>(), reported = List<Text>()
+  for row in report.write(surveyed).lines().filter(line => line.contains("/")) {
+    [name, _, consist, place, verdict] = row.split_text("  ")
+        .map(cell => cell.trim())
+        .filter(cell => not cell.is_empty())
+      else panic("a train's row has five cells")
+    names.push(name)
+    reported.push("{place}: Train {name} ({consist}) {verdict}")
+  }
+
+  listed = yard.tracks.flat_map(track => yard.trains_on(track.name))
+  expect names == listed.map(train => train.name)
+  written = bands.flat_map(band => band.marks.filter(mark => mark.class is "good" | "bad"))
+  expect written.map(mark => mark.words).join(" ") == reported.join(" ")
+
+  // A vehicle that's beyond the end of the rails isn't drawn.
+  var on_rails = 0
+  for road in lay_roads(yard) {
+    for train in yard.trains_on(road.track.name) {
+      for count in 1..=train.locomotives + train.cars {
+        front = Train { ..train, cars: count - train.locomotives }
+        if F64(span_of(front, yard).end) <= road.length() { on_rails += 1 }
+      }
+    }
+  }
+
+  expect bands[1].marks.count(mark => mark.class is "car" | "locomotive" | "outside") == on_rails
+}
