@@ -1,6 +1,6 @@
 #!/bin/sh
-# Runs a yard of 200 roads, each over 3 km long, with and without allow lines, and one with every
-# number at its limit.
+# Runs a yard of 200 roads, each over 3 km long, with and without allow lines, one with every
+# number at its limit, and a siding that's shared by 8,000 trains.
 set -eu
 
 settings='clearance 0.6
@@ -59,3 +59,20 @@ code=0
 "$PROGRAM" far.yard --svg far.svg > out || code=$?
 test $code = 1
 grep -q 'no room for 100,*000 locomotives' out
+
+# These cars fill a curve of 100 km. One more train then stands on top of them all.
+{
+  echo "$settings"
+  echo "siding Store at 0 0 heading 0 locomotives 0"
+  echo "curve left radius 100000 angle 57.3"
+  seq -f "train Cut on Store locomotives 0 cars 1 at %g" 12 12 96000
+} > shared.yard
+"$PROGRAM" shared.yard --svg shared.svg > out
+test "$(grep -c 'fits, with' out)" = 8000
+test "$(grep -c 'fits, with' shared.svg)" = 8000
+
+echo "train Long on Store locomotives 0 cars 9000 at 5" >> shared.yard
+code=0
+"$PROGRAM" shared.yard --svg shared.svg > out || code=$?
+test $code = 1
+test "$(grep -c 'too close to Long' out)" = 8000
