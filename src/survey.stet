@@ -79,6 +79,15 @@ spec fn Siding.judges(self, standing: Standing, train: Train, vehicles: Fleet) -
     }
 }
 
+// Whether the trains that fit keep apart, and each has to spare what they all leave.
+spec fn Siding.is_shared_at(self, clearance: Meters) -> Bool {
+  trains.are_apart(@standings, clearance) and every standing in @standings {
+    if standing.verdict is :fits(spare) {
+      @limits is some(span) and spare == span.end - span.start - trains.fitting_length(@standings)
+    }
+  }
+}
+
 // Whether the limits are on the rails, and keep the margin from each end that has no switch.
 spec fn Siding.keeps_margin(self, line: Line, margin: Meters) -> Bool {
   span = @limits else return true
@@ -122,6 +131,7 @@ spec fn Siding.is_for(self, line: Line, yard: Yard) -> Bool {
     and @keeps_margin(line, yard.end_margin)
     and @is_measured_for(yard.fleet)
     and @judges_all(yard.trains_on(line.name), yard.fleet)
+    and @is_shared_at(yard.clearance)
 }
 
 pub fn Survey.new(take yard: Yard) -> Survey {
@@ -272,6 +282,7 @@ fn Siding.new(
 ) -> Siding {
   claim result.line == line and result.locomotives == locomotives
   claim result.is_measured_for(vehicles) and result.judges_all(listed, vehicles)
+  claim result.is_shared_at(clearance)
 
   // No foul that was found is left out, unless it's of a line that may be blocked.
   claim result.limits
@@ -290,12 +301,11 @@ fn Siding.new(
   // Each train is placed and judged by each allowed line's own fouls.
   claim result.may_block
     == allowed.map(other => Blockable { line: other, fouls: fouls_of(zones, other) })
-  claim result.standings
-    == trains.share(
-      listed.map(train => trains.stand(train, vehicles, result.limits, result.may_block)),
-      result.limits.map(span => span.length()) else 0,
-      Spacing { chain, vehicles, clearance },
-    )
+  claim result.standings == trains.stand_all(listed, result.limits, result.may_block, Spacing {
+    chain,
+    vehicles,
+    clearance,
+  })
 
   // A stretch that's said to block nothing is between the limits, and clear of every foul.
   claim every stretch in result.blocking_nothing {
@@ -327,11 +337,7 @@ fn Siding.new(
     } else {
       none
     },
-    standings: trains.share(
-      listed.map(train => trains.stand(train, vehicles, found, tracks)),
-      found.map(span => span.length()) else 0,
-      Spacing { chain, vehicles, clearance },
-    ),
+    standings: trains.stand_all(listed, found, tracks, Spacing { chain, vehicles, clearance }),
     may_block: tracks,
     blocking_nothing: unblocking.map(span => Stretch {
       span,

@@ -105,9 +105,105 @@ fn judge(occupied: Span, limits: Span?) -> Verdict {
   if overrun > 0 { :misplaced(overrun) } else { :fits(spare) }
 }
 
+// Whether these are two different trains that would each fit alone, but not together.
+spec fn clash(alone: [Standing], one: Int, other: Int, spacing: Spacing) -> Bool {
+  0 <= one < alone.size
+    and 0 <= other < alone.size
+    and one != other
+    and alone[one].fits()
+    and alone[other].fits()
+    and (spacing.is_close_by_rail(alone[one], alone[other])
+      or spacing.is_close_by_air(alone[one], alone[other]))
+}
+
+// Whether any two trains that fit have the clearance between them, along the rails.
+pub spec fn are_apart(standings: [Standing], clearance: Meters) -> Bool {
+  every index, one in standings {
+    every at, other in standings {
+      if at != index and one.fits() and other.fits() {
+        one.span.end + clearance <= other.span.start or other.span.end + clearance <= one.span.start
+      }
+    }
+  }
+}
+
+pub spec fn fitting_length(standings: [Standing]) -> Meters {
+  standings.sum(standing => if standing.fits() {
+    standing.span.end - standing.span.start
+  } else {
+    0
+  })
+}
+
+// Returns a standing for each of a siding's trains, in order.
+pub fn stand_all(
+  listed: [Train],
+  limits: Span?,
+  tracks: [Blockable],
+  spacing: Spacing,
+) -> List<Standing> {
+  // Each stands where it would alone.
+  claim result.size == listed.size and every index, train in listed {
+    result[index].span == stand(train, spacing.vehicles, limits, tracks).span
+  }
+
+  // One that fits names all that it blocks, and nothing else.
+  claim every standing in result {
+    if standing.fits() {
+      limits is some(span) and span.covers(standing.span) and every track in tracks {
+        standing.blocks.has(track.line)
+          or every foul in track.fouls { not foul.is_within(standing.span) }
+      }
+    }
+  }
+
+  claim every standing in result {
+    every line in standing.blocks {
+      any track in tracks {
+        track.line == line and track.is_blocked(standing.span.start, standing.span.end)
+      }
+    }
+  }
+
+  alone = listed.map(train => stand(train, spacing.vehicles, limits, tracks))
+  share(alone, limits.map(span => span.length()) else 0, spacing)
+}
+
 // Judges a siding's trains together, given what `stand` says of each alone. Two that are too close
 // both lose their places, so which trains fit doesn't depend on the order that they're listed in.
-pub fn share(alone: [Standing], usable: Meters, spacing: Spacing) -> List<Standing> {
+fn share(alone: [Standing], usable: Meters, spacing: Spacing) -> List<Standing> {
+  claim result.size == alone.size
+  claim every index, standing in result {
+    standing.train == alone[index].train
+      and standing.span == alone[index].span
+      and if alone[index].fits() {
+        standing.verdict is :fits(_) | :too_close(_)
+          and standing.blocks == if standing.fits() { alone[index].blocks } else { [] }
+      } else {
+        standing == alone[index]
+      }
+  }
+
+  // A train loses its place exactly when it clashes with another, and its verdict names such a one.
+  claim every index, standing in result {
+    if standing.fits() {
+      every other in 0..alone.size { not clash(alone, index, other, spacing) }
+    }
+  }
+
+  claim every index, standing in result {
+    if alone[index].fits() and standing.verdict is :too_close(name) {
+      any other in 0..alone.size {
+        clash(alone, index, other, spacing) and alone[other].train.name == name
+      }
+    }
+  }
+
+  claim are_apart(result, spacing.clearance)
+  claim every standing in result {
+    if standing.verdict is :fits(left) { left == usable - fitting_length(result) }
+  }
+
   spaced = List.filled_by(alone.size, index => {
     other = find_too_close(alone, index, spacing) else return alone[index]
     Standing { ..alone[index], verdict: :too_close(alone[other].train.name), blocks: [] }
@@ -121,6 +217,12 @@ pub fn share(alone: [Standing], usable: Meters, spacing: Spacing) -> List<Standi
 
 // The quick test goes first for all of the trains, so that a heap of them needs no geometry.
 fn find_too_close(alone: [Standing], index: Int, spacing: Spacing) -> Int? {
+  claim if result is some(other) {
+    clash(alone, index, other, spacing)
+  } else {
+    every other in 0..alone.size { not clash(alone, index, other, spacing) }
+  }
+
   one = alone[index]
   if not one.fits() { return none }
   for at, other in alone {
