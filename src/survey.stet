@@ -185,6 +185,13 @@ pub fn Survey.new(take yard: Yard) -> Survey {
   network = Network(laid)
   var sidings = List<Siding>()
   for index, line in laid.lines {
+    // Without this, only a long search proves that no siding is left out.
+    invariant every done in 0..index {
+      if laid.lines[done].role is :siding(_) {
+        any siding in sidings { siding.line == done }
+      }
+    }
+
     if line.role is :siding(locomotives) {
       room = standing_room(laid, network, index, yard.end_margin)
       allowed = allowed_lines(yard, laid, line.name)
