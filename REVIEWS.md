@@ -69,3 +69,63 @@ four were seen on a 3 km loop with limits of 49.4 to 3035.1 m, which may block a
 - **On a yard that runs north and south, the overview's labels can't be matched to their tracks.**
   Give examples/mulga-flat.yard `heading 90`: the labels stack in one column, and their lines run
   along the tracks and over each other. The strips below are still plain.
+
+## 2027-01-08, a second review, at 3a51d3b
+
+One more bug, which costs only time. The code hasn't changed, so the bug above is still open.
+
+### Tried
+- 1,500 random yards with joins, which the first review's random yards lacked: 2,020 closed joins
+  and 669 gaps, with buffer stops, vehicles of 6 to 28 m, end margins up to 80 m, and `allow` lines
+  in half of them. Separate geometry checked each length, adjustable straight, gap and its wording,
+  the capacity of 3,394 sidings, and what 2,884 fitting trains block. It checked that the limits are
+  safe to a millimeter, and give away no track that has 16 mm of air to spare. All agreed. The
+  closed joins are mostly exact, so this says nothing of the bug above.
+- Run times for 2 to 12 roads side by side, straight and curved, changing the radius or the spacing.
+- Options in other orders, pipes and devices as files, and twelve runs saving one plan at once.
+- Two plans with gaps, crossings and trains that don't fit, looked at in a browser.
+
+### Bugs
+
+**1. Curved sidings at the least spacing that clears take minutes.** A planner who moves two roads
+together, to find how close they can be, ends at this yard:
+
+    clearance 0.6
+    end-margin 5
+    car length 10.9 width 3.3 bogies 7
+    locomotive length 22.6 width 3.1 bogies 14.2
+    siding Inner at 0 0 heading 0 locomotives 2
+      curve left radius 2000 angle 86
+    siding Outer at 0 -3.907 heading 0 locomotives 2
+      curve left radius 2003.907 angle 86
+
+- Right: 270 cars on each, within seconds. The same yard takes 0.4 s with the roads 3.906 m apart,
+  1.7 s at 3.908 m and 0.03 s at 4 m.
+- Seen: the right answer after 126 s, with nothing printed until then. Twelve such roads were
+  stopped unfinished after 500 s.
+- Round figures can do it too. Twelve half circles 4 m apart, with radii of 190 to 234 m, take 72 s.
+  Two 3 km curves with radii of 30000 and 30003.9 m take 91 s, and two of 270° with radii of 300 and
+  303.95 m take 33 s.
+
+### For the owner to decide
+- **A main line that's listed only as far as its last switch makes a siding look longer, with no
+  warning.** NOTES.md says that track beyond an open end fouls nothing, but neither README.md nor
+  the report does, and this errs on the unsafe side. With the first four lines above:
+
+      track Main at 0 0 heading 0
+        straight 100
+        switch W facing left radius 190 angle 1:12
+      siding Spur from W locomotives 0
+        straight 300
+        buffer
+      train Ore on Spur locomotives 0 cars 25
+
+  The near limit is 34.9 m, Ore fits, and the exit code is 0. If the real main line goes straight
+  on, Ore's first car is 2.5 m from its center, and would be hit. With `straight 100` after the
+  switch, the limit is 54.8 m and Ore is "16.6 m too long".
+- **`--svg` replaces another yard's file without a word.** In a folder with two yards,
+  `--svg *.yard` saves the second's plan over the first. Only the yard being read is protected.
+- **Ends that miss are only a gap if there's a `join`.** A loop that's listed as two sidings, one
+  from each switch, and whose halves end 1.5 m apart, gets two "open" ends and exit code 0.
+- **A strip doesn't color a vehicle that's past a limit,** though the legend says that those are
+  red. Only the overview and the close-ups do. The verdict below the strip is right.
