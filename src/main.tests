@@ -680,3 +680,62 @@ test "two trains without the clearance between them don't fit, and name nothing 
     """
   expect_outcome(yard, CommandResult { exit_code: 1, stdout })
 }
+
+test "a main line that's listed only as far as its switch still has traffic beyond it"
+    with scenarios {
+  yard = """
+    track Main at 0 0 heading 0
+      straight 100
+      switch W facing left radius 190 angle 1:12
+    siding Spur from W locomotives 0
+      straight 300
+      buffer
+    train Ore on Spur locomotives 0 cars 25
+    """
+  stdout = """
+    Yard
+
+    Track      Rails  Adjustable straight  End
+    Main   115.806 m                    -  open
+    Spur   315.797 m                    -  buffer stop
+
+    Siding  Stopping limits   Usable  Capacity
+    Spur    54.8 to 310.7 m  255.9 m  23 cars
+
+    Train  Siding  Consist        Stands at  Verdict
+    Ore    Spur    25 cars  38.2 to 310.7 m  DOES NOT FIT: 16.6 m too long
+
+    """
+  expect_outcome(yard, CommandResult { exit_code: 1, stdout })
+}
+
+test "traffic runs back from a main line's start, but not past its buffer stop" with scenarios {
+  yard = """
+    track Main at 0 0 heading 0
+      switch W trailing left radius 190 angle 1:12
+      straight 200
+      switch E facing left radius 190 angle 1:12
+      straight 12
+      buffer
+    siding West from W locomotives 0
+      straight 300
+      buffer
+    siding East from E locomotives 0
+      straight 300
+      buffer
+    """
+  stdout = """
+    Yard
+
+    Track      Rails  Adjustable straight  End
+    Main   243.612 m                    -  buffer stop
+    West   315.797 m                    -  buffer stop
+    East   315.797 m                    -  buffer stop
+
+    Siding  Stopping limits   Usable  Capacity
+    West    54.8 to 310.7 m  255.9 m  23 cars
+    East    28.5 to 310.7 m  282.2 m  25 cars
+
+    """
+  expect_outcome(yard, CommandResult { stdout })
+}
