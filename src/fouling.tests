@@ -60,6 +60,30 @@ test "traffic stops at a buffer, but runs off an open end" {
   expect zones.is_empty() == is_clear
 }
 
+test "traffic runs on for just 100 m beyond a running track's open ends, and beyond no others" {
+  // Each of these ends at 100, 0 and points north. The last is a branch that isn't reached.
+  lead = "track Lead at 500 -500 heading -90\nswitch S trailing left radius 100 angle 10"
+  stray = "track Stray at 500 -500 heading -90\nstraight 10\njoin S"
+  (tracks, run_on): (Text, Meters) = each(
+    ("track Open at 100 -50 heading 90\nstraight 50", 100),
+    ("track Curved at 50 -50 heading 0\ncurve left radius 50 angle 90", 100),
+    ("track Back at 100 0 heading -90\ncurve left radius 50 angle 90\nbuffer", 100),
+    ("siding Open at 100 -50 heading 90 locomotives 0\nstraight 50", 0),
+    ("siding Back at 100 0 heading -90 locomotives 0\nstraight 50", 0),
+    ("{lead}\ntrack Gap at 100 -50 heading 90\nstraight 50\njoin S", 0),
+    (
+      "track Lead at 86.603 -50 heading 60\nswitch S facing left radius 100 angle 30\nbuffer\n{stray}",
+      0,
+    ),
+  )
+
+  // A locomotive reaches 18 m from its rear bogie. The clearance and half a car take 2.15 m more.
+  short_by: Meters = each(0, 0.001)
+  across = "siding Across at 0 {run_on + 20.15 - short_by} heading 0 locomotives 0\nstraight 200"
+  line = layout.lay_out(yard_of(tracks).tracks).lines.size
+  expect car_zones("{tracks}\n{across}", line).is_empty() == (short_by == 0)
+}
+
 test "a loop fouls the main line at both ends" {
   [west, east] = car_zones(passing_loop) else panic("there are two switches")
   expect west.foul.first == 0 and east.foul.last == 459.698

@@ -102,9 +102,20 @@ fn ways_from(roads: [Road], place: Place, wanted: F64 = 30.0) -> List<Way> {
 // A vehicle whose middle runs from `first` to `last`. Its road starts `offset` along the rails.
 pub data Run { road: Size, rails: List<Rail>, offset: F64, vehicle: Vehicle, first: F64, last: F64 }
 
+// Returns a running track as if 100 m more were listed at each of its open ends.
+fn lengthened(take road: Road) -> Road {
+  if not road.is_listed or road.track.role is not :running { return road }
+  if road.track.end is :open { road.rails.push(plot(road.end(), 100.0, 0.0)) }
+  if road.track.start is :at(_) {
+    road.rails.insert(0, plot(road.rails[0].start.reversed(), 100.0, 0.0).reversed())
+  }
+
+  road
+}
+
 // A vehicle is on a road while either bogie is.
 fn runs_over(roads: [Road], index: Size, vehicle: Vehicle) -> List<Run> {
-  road = roads[index]
+  road = lengthened(roads[index])
   (length, spacing) = (F64(vehicle.length), F64(vehicle.bogie_spacing))
   var runs = List<Run>()
   for before in ways_from(roads, road.rails[0].start.reversed()) {

@@ -58,6 +58,7 @@ pub data Road {
   rails: List<Rail> = [],
   adjustable: F64 = 0.0,
   is_joined: Bool = false,
+  is_listed: Bool = true,
   miss: F64 = 0.0,
 }
 
@@ -131,7 +132,7 @@ pub fn lay_roads(yard: Yard) -> List<Road> {
       roads.push(road)
     } else {
       stub = Track { name, role: :running, start: :from(name) }
-      roads.extend([road, lay_pieces(stub, 0.0, edit branches)])
+      roads.extend([road, Road { ..lay_pieces(stub, 0.0, edit branches), is_listed: false }])
     }
   }
 

@@ -15,6 +15,7 @@ pub type Shape =
   | tangle
   | two_crossings
   | alongside
+  | loose_ends
 
 // `longest` is the length of the longer vehicle, and so the least radius.
 type Dice { rng: random.Rng, longest: F64 = 0.0 }
@@ -238,6 +239,22 @@ fn Dice.alongside(edit self) -> Text {
     """
 }
 
+// The main line is only a switch, and a siding crosses its path about 100 m beyond each end.
+fn Dice.loose_ends(edit self) -> Text {
+  """
+    track Main at 0 0 heading 0
+      switch S {@direction()} left radius 60 angle {@between(4.0, 12.0)}
+      {@end()}
+    {@either("siding Spur from S locomotives 0", "track Spur from S")}
+      {@straight(10.0, 80.0)}
+      {@end()}
+    siding West at {@between(-130.0, -95.0)} -40 heading 90 locomotives 0
+      straight 80
+    siding East at {@between(105.0, 140.0)} -40 heading 90 locomotives 0
+      straight 80
+    """
+}
+
 pub fn any_yard(shape: Shape, seed: Int) -> Yard {
   var dice = Dice { rng: random.stream(seed, Int(shape)) }
   settings = """
@@ -258,6 +275,7 @@ pub fn any_yard(shape: Shape, seed: Int) -> Yard {
     :tangle => dice.tangle()
     :two_crossings => dice.two_crossings()
     :alongside => dice.alongside()
+    :loose_ends => dice.loose_ends()
   }
 
   mirrored = tracks.replace("left", "?").replace("right", "left").replace("?", "right")
