@@ -24,6 +24,8 @@
 10. Every train that's listed has exactly one verdict, the same in the report and on the plan.
 11. Nothing that sharing a siding brings shows in the report or the plan of a yard with at most one
     train on each siding.
+12. The stopping limits keep the clearance from traffic on the 100 m beyond a running track's open
+    ends, unless the siding may block that track.
 
 ## Other rules
 - A train stands across a switch only by `allow`. Otherwise a siding with a switch in it has several
@@ -36,7 +38,8 @@
 - The limits hold for both kinds of vehicle, even on a siding that allows for no locomotives. So where
   only a locomotive would foul, a stretch counts as far as it's too short to hold one.
 - A passing vehicle is on a track while either bogie is. So it needs room behind a switch's toe, and
-  runs straight off an open end. Track beyond that isn't known, and fouls nothing.
+  runs straight off an open end, or off the 100 m beyond a running track's. Track beyond that isn't
+  known, and fouls nothing.
 - The end margin is kept from an end that's beyond a siding's switch too, by the shortest way there.
 - No passing vehicle goes beyond a buffer stop, on its own track or on the next.
 - A track that comes back beside itself fouls itself. Traffic that's nearer by rail than half a

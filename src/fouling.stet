@@ -58,14 +58,16 @@ data Passage { route: Size, vehicle: Vehicle, from: F64, to: F64, bounds: Rectan
 // Every movement of every vehicle in the yard.
 pub type Traffic { routes: List<Route>, passages: List<Passage> = [] }
 
-// A vehicle is on a line for as long as either bogie is, but it can't pass a buffer stop.
+// A vehicle is on a line while either bogie is on it or its run-on, but can't pass a buffer stop.
 pub fn Traffic.new(layout: Layout, fleet: Fleet) -> Traffic {
   overrun = max(reach_from_bogie(fleet.car), reach_from_bogie(fleet.locomotive))
   var traffic = Traffic { routes: routes.all_routes(layout, overrun) }
   for index, route in traffic.routes {
-    end = route.offset + layout.lines[route.line].chain.length()
+    line = layout.lines[route.line]
+    start = route.offset - line.run_on.before
+    end = route.offset + line.chain.length() + line.run_on.after
     for vehicle in [fleet.car, fleet.locomotive] {
-      enters = position_from_bogie(route.chain, vehicle, route.offset, -1.0)
+      enters = position_from_bogie(route.chain, vehicle, start, -1.0)
       leaves = position_from_bogie(route.chain, vehicle, end, 1.0)
       from = max(enters, route.buffer_behind + F64(vehicle.length) / 2.0)
       to = min(leaves, route.buffer_ahead - F64(vehicle.length) / 2.0)

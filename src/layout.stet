@@ -9,6 +9,10 @@ import ./yard { Bend, Piece, Role, Switch, Track }
 const meeting_distance = 0.005
 const meeting_angle = 0.01 * pi / 180.0
 
+// A yard file can't say where a running track goes from an open end, so its traffic is taken to run
+// straight on for this many meters.
+const run_on_length = 100.0
+
 pub data Layout { lines: List<Line> = [], switches: Map<Text, PlacedSwitch> = Map() }
 
 // A track as it's laid. It includes the branches of the switches that it starts from and joins.
@@ -19,7 +23,11 @@ pub data Line {
   start: Terminus,
   end: Terminus,
   adjustable_length: Meters? = none,
+  run_on: RunOn = RunOn {},
 }
+
+// How far a line's traffic runs before its start and after its end, where no rails are listed.
+pub data RunOn { before: F64 = 0.0, after: F64 = 0.0 }
 
 pub fn Line.length(self) -> Meters { to_meters(@chain.length()) }
 
@@ -140,9 +148,25 @@ fn Layout.add_track(edit self, track: Track) {
     :join(name) => @join(edit segments, name)
   }
 
-  chain = Chain(segments)
-  @lines.push(Line { name: track.name, role: track.role, chain, start, end, adjustable_length })
+  @lines.push(Line {
+    name: track.name,
+    role: track.role,
+    chain: Chain(segments),
+    start,
+    end,
+    adjustable_length,
+    run_on: run_on_of(track),
+  })
+
   if end is :gap(gap) { @add_stub(gap.switch_name) }
+}
+
+fn run_on_of(track: Track) -> RunOn {
+  if track.role is not :running { return RunOn {} }
+  RunOn {
+    before: if track.start is :at(_) { run_on_length } else { 0.0 },
+    after: if track.end is :open { run_on_length } else { 0.0 },
+  }
 }
 
 // Returns the branch that the track starts from, if any, and then a segment for each piece. It also

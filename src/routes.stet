@@ -17,15 +17,15 @@ data Link { id: Size, segment: Segment, to: Joint }
 
 pub type Network { links: Map<Joint, List<Link>> = Map(), buffers: Set<Joint> = Set() }
 
-// Each route reaches at least `overrun` meters beyond its line.
+// Each route reaches at least `overrun` meters beyond its line and its run-on.
 pub fn all_routes(layout: Layout, overrun: F64) -> List<Route> {
   network = Network(layout)
   var routes = List<Route>()
   for index, line in layout.lines {
     segments = line.chain.segments
     (first, last) = exits(layout, index)
-    ways_in = network.walks(first, overrun) else fail too_many_ways(line.name)
-    ways_out = network.walks(last, overrun) else fail too_many_ways(line.name)
+    ways_in = network.walks(first, line.run_on.before + overrun) else fail too_many_ways(line.name)
+    ways_out = network.walks(last, line.run_on.after + overrun) else fail too_many_ways(line.name)
     for before in ways_in {
       approach = before.segments.reversed().map(segment => segment.reversed())
       for after in ways_out {
