@@ -189,6 +189,19 @@ test "the plan never replaces the yard file, and exits with 3 if it can't be sav
   })
 }
 
+test "'--svg *.yard' doesn't save the second yard's plan over the first" with scenarios {
+  with_tool(() => {
+    write_file("a.yard", mulga_flat)
+    write_file(
+      "b.yard",
+      "{iron_ore}\nsiding Road at 0 0 heading 0 locomotives 0\nstraight 300\nbuffer",
+    )
+    outcome = run_command("--svg a.yard b.yard")
+    expect read_file("a.yard") == mulga_flat
+    expect outcome == refusal("--svg would overwrite a.yard, which isn't a plan")
+  })
+}
+
 test "a reader that goes away ends the tool with 141" with scenarios {
   with_tool(() => {
     process = start_command("loop.yard")
