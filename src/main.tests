@@ -1,5 +1,7 @@
 // These tests run the real main on a simulated machine.
-import server/scenarios { CommandResult, read_file, run_command, start_command, write_file }
+import server/scenarios {
+  CommandResult, read_file, read_file_bytes, run_command, start_command, write_file,
+}
 import ./samples { faulty, passing_loop, settings, tiny_loops, with_spur }
 
 const loop_yard: Text = "yard Crossing\n{settings}\n{passing_loop}\n"
@@ -199,6 +201,24 @@ test "'--svg *.yard' doesn't save the second yard's plan over the first" with sc
     outcome = run_command("--svg a.yard b.yard")
     expect read_file("a.yard") == mulga_flat
     expect outcome == refusal("--svg would overwrite a.yard, which isn't a plan")
+  })
+}
+
+test "a file is replaced if it's empty or a plan, and is otherwise left as it was" (rest: List<u8>)
+    with scenarios {
+  with_tool(() => {
+    plan = run_command("loop.yard --svg -").stdout
+    for start in ["", "<", "<sv", "<svg", "<SVG", " <svg", "# <svg", "<?xml?><svg", settings] {
+      contents = concat([start, rest])
+      write_file("old.svg", contents)
+      outcome = run_command("loop.yard --svg old.svg")
+      if contents.is_empty() or contents.starts_with("<svg") {
+        expect read_file("old.svg") == plan and outcome == run_command("loop.yard")
+      } else {
+        expect read_file_bytes("old.svg") == contents
+        expect outcome == refusal("--svg would overwrite old.svg, which isn't a plan")
+      }
+    }
   })
 }
 
