@@ -26,6 +26,7 @@
     train on each siding.
 12. The stopping limits keep the clearance from traffic on the 100 m beyond a running track's open
     ends, unless the siding may block that track.
+13. Saving a plan never destroys a yard file.
 
 ## Other rules
 - A train stands across a switch only by `allow`. Otherwise a siding with a switch in it has several
@@ -59,6 +60,9 @@
 - A piece's length or radius is at most 100 km, a coordinate 10,000 km, the clearance 10 m and a
   count 100,000. A vehicle's dimensions are from 1 to 100 m, and a switch's angle from 0.5° to 45°.
 - A yard is refused if the switches within a vehicle's length of a track's end lead over 32 ways.
+- If the file that `--svg` names isn't empty and can't be read, it's left alone, with exit code 3.
+- `--svg /dev/stdout` and `/dev/stderr` add to that stream, even if it goes to an ordinary file. A
+  link of the user's own to one of them is judged by that file.
 
 ## Blocking
 - `allow A to block B` has A's limits, capacity and verdict worked out as if nothing passed on B. The

@@ -12,6 +12,13 @@ const exit_faulty_yard: u8 = 1
 const exit_bad_input: u8 = 2
 const exit_lost_output: u8 = 3
 
+// The only file that's ever changed is one that was found safe to save to.
+claim never uses files except [files.read, io.save_or_print]
+
+claim before io.save_or_print(output, _) {
+  if output is some(path) { is_safe_to_save(path) returned true }
+}
+
 // Lays out a rail yard, and finds the stopping limits and the capacity of each siding.
 data Options {
   yard: cli.FileOrDash,  // the yard file, or - for standard input
@@ -37,11 +44,31 @@ fn survey_file(file: cli.FileOrDash) -> Survey {
   }
 }
 
+// Output to these is only added to, even if the shell has sent it to an ordinary file.
+const stream_names: List<Text> = [
+  "/dev/stdout", "/dev/fd/1", "/proc/self/fd/1", "/dev/stderr", "/dev/fd/2", "/proc/self/fd/2",
+]
+
+// Whether saving here loses nothing but an earlier picture. A pipe or a device is never read.
+fn is_safe_to_save(path: Path) -> Bool {
+  if stream_names.has(path.display()) { return true }
+  found = io.stat(path) else return true
+  if found.kind is not :file or found.size == 0 { return true }
+  io.open(path).read_exact(0, 4) is some(start) and start.starts_with("<svg")
+}
+
+fn overwriting(what: Str) -> Failure {
+  Failure { exit_code: exit_bad_input, message: "--svg would overwrite {what}" }
+}
+
 fn write_results(surveyed: Survey, options: Options) {
   if options.svg is some(svg) {
-    if svg.path() is some(output)
-        and io.is_same_file(options.yard.path() else "/dev/stdin", output) {
-      fail Failure { exit_code: exit_bad_input, message: "--svg would overwrite the yard file" }
+    if svg.path() is some(output) {
+      if io.is_same_file(options.yard.path() else "/dev/stdin", output) {
+        fail overwriting("the yard file, {svg.text()}")
+      }
+
+      if not is_safe_to_save(output) { fail overwriting("{svg.text()}, which isn't a plan") }
     }
 
     io.save_or_print(svg.path(), add => add(sheet.draw(surveyed)))

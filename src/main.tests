@@ -185,7 +185,7 @@ test "the plan is saved beside the report, or printed in its place" with scenari
 test "the plan never replaces the yard file, and exits with 3 if it can't be saved" with scenarios {
   with_tool(() => {
     expect run_command("loop.yard --svg ./loop.yard")
-      == refusal("--svg would overwrite the yard file")
+      == refusal("--svg would overwrite the yard file, ./loop.yard")
     expect read_file("loop.yard") == loop_yard
     expect run_command("loop.yard --svg missing/plan.svg").exit_code == 3
   })

@@ -42,7 +42,7 @@ sed 's/adjustable/330/' loop.yard > gap.yard
 expect_exit 1 "$PROGRAM" - < gap.yard
 expect_text out 'GAP 1.072 m'
 
-# The plan never replaces the yard file, however either of them is named. Any other file, it does.
+# The plan never replaces the yard file, however either of them is named. An older plan, it does.
 cp loop.yard kept.yard
 ln -s kept.yard soft
 ln kept.yard hard
@@ -53,9 +53,30 @@ for yard in kept.yard soft hard /dev/stdin -; do
     cmp loop.yard kept.yard
   done
 
-  cp loop.yard other
+  echo '<svg/>' > other
   expect_exit 0 "$PROGRAM" $yard --svg other < kept.yard
   cmp plan.svg other
+done
+
+# Nor does it replace another yard's file.
+for plan in kept.yard "$PWD/kept.yard" soft hard; do
+  expect_exit 2 "$PROGRAM" --svg "$plan" gap.yard
+  expect_text err "--svg would overwrite $plan,"
+  test ! -s out
+  cmp loop.yard "$plan"
+done
+
+# A pipe, a device and a stream are written to, whatever has gone before.
+mkfifo pipe
+timeout 60 cat pipe > from-pipe &
+expect_exit 0 timeout 60 "$PROGRAM" loop.yard --svg pipe
+wait
+cmp plan.svg from-pipe
+expect_exit 0 "$PROGRAM" loop.yard --svg /dev/null
+for stream in /dev/stdout /dev/stderr /dev/fd/1 /dev/fd/2; do
+  echo earlier > log
+  "$PROGRAM" loop.yard --svg $stream >> log 2>&1
+  echo earlier | cat - plan.svg out | cmp - log
 done
 
 cat loop.yard | expect_exit 0 "$PROGRAM" - --svg piped.svg
