@@ -1,4 +1,5 @@
 import ../samples { passing_loop, with_spur, yard_of }
+import ../yard_file
 import ./viewer { of_class, panels }
 
 fn plan_of(tracks: Str) -> Text { draw(Survey(yard_of(tracks))) }
@@ -21,6 +22,21 @@ test "each vehicle is drawn, and one that's past a limit stands out" {
   expect of_class(in_overview, "car").size == cars
   expect of_class(in_overview, "locomotive").size == 2 - outside
   expect of_class(in_overview, "outside").size == outside
+}
+
+const mulga_flat: Str = embed "../../examples/mulga-flat.yard"
+
+test "a car that hangs over a buffer stop is red, in the overview and in the close-up" {
+  tracks = mulga_flat.cut_text("\ntrain ").0
+  yard = yard_file.parse("""
+    {tracks}
+    train Done on Repair locomotives 0 cars 3 at 240
+    train Scrap on Repair locomotives 0 cars 4 at 265
+    """)
+  bands = panels(draw(Survey(yard)))
+  expect of_class(bands[1].marks, "car").size == 6
+  expect of_class(bands[1].marks, "outside").size == 1
+  expect of_class(bands[bands.size - 1].windows[1].marks, "outside").size == 1
 }
 
 test "each siding is labeled with its capacity, and each track and switch with its name" {
