@@ -39,6 +39,7 @@ pub fn Rail.reversed(self) -> Rail {
   Rail { start: @end.reversed(), end: @start.reversed(), length: @length, spots: @spots.reversed() }
 }
 
+// Beyond either end, the rails are taken to run straight on.
 pub fn spot_at(rails: [Rail], distance: F64) -> Spot {
   var index = 0, left = distance
   while index + 1 < rails.size and left > rails[index].length {
@@ -46,8 +47,11 @@ pub fn spot_at(rails: [Rail], distance: F64) -> Spot {
     index += 1
   }
 
-  spots = rails[index].spots
-  steps = left / rails[index].length * F64(spots.size - 1)
+  rail = rails[index]
+  if left < 0.0 { return plot(rail.start.reversed(), -left, 0.0).end.spot }
+  if left > rail.length { return plot(rail.end, left - rail.length, 0.0).end.spot }
+  spots = rail.spots
+  steps = left / rail.length * F64(spots.size - 1)
   before = steps.floor().to_int_clamped(0, spots.size - 2)
   spots[before] + (spots[before + 1] - spots[before]) * (steps - F64(before))
 }

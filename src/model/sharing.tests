@@ -5,7 +5,7 @@ import ../plan/viewer { panels }
 import ../report
 import ../survey { Siding, Survey }
 import ../trains { Train }
-import ../units { Meters, Span }
+import ../units { Meters, Span, to_meters }
 import ../yard { Yard }
 import ./clearance { air_between, outline }
 import ./permits { any_permitting_yard }
@@ -133,13 +133,14 @@ test "every train is drawn, and has one verdict that's the same in the report an
   written = bands.flat_map(band => band.marks.filter(mark => mark.class is "good" | "bad"))
   expect written.map(mark => mark.words).join(" ") == reported.join(" ")
 
-  // A vehicle that's beyond the end of the rails isn't drawn.
+  // A vehicle that's wholly beyond the end of the rails isn't drawn.
   var on_rails = 0
   for road in lay_roads(yard) {
     for train in yard.trains_on(road.track.name) {
-      for count in 1..=train.locomotives + train.cars {
-        front = Train { ..train, cars: count - train.locomotives }
-        if F64(span_of(front, yard).end) <= road.length() { on_rails += 1 }
+      for count in 0..train.locomotives + train.cars {
+        locomotives = min(count, train.locomotives)
+        before = Train { ..train, locomotives, cars: count - locomotives }
+        if span_of(before, yard).end < to_meters(road.length()) { on_rails += 1 }
       }
     }
   }

@@ -178,7 +178,8 @@ test "a close-up holds every vehicle that's in view, and none that's far out of 
   car = yard.fleet.car
   var cars = List<[Spot; 4]>()
   for siding in surveyed.sidings {
-    for index in 0..min(40, surveyed.layout.lines[siding.line].length().units / car.length.units) {
+    rails = surveyed.layout.lines[siding.line].length()
+    for index in 0..min(40, rails.units.ceil_div(car.length.units)) {
       cars.push(outline(roads[siding.line].rails, car, (F64(index) + 0.5) * F64(car.length)))
     }
   }

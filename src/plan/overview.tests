@@ -14,12 +14,12 @@ import ./viewer { Mark, of_class, panels }
 // The marks are in the yard's own meters.
 data Plan { survey: Survey, roads: List<Road>, marks: List<Mark> }
 
-// Each siding has a train that may be past a limit, or even past the end of the rails.
-fn any_plan() -> Plan {
+// Each siding has a train that may be past a limit, or even past an end of the rails.
+fn any_plan(at: Meters = 12.5) -> Plan {
   var yard = any_yard(each(Shape.all), each(0..3))
   for track in yard.tracks {
     if track.role is :siding(_) {
-      yard.trains[track.name] = [Train { name: "Ore", locomotives: 2, cars: 5, at: 12.5 }]
+      yard.trains[track.name] = [Train { name: "Ore", locomotives: 2, cars: 5, at }]
     }
   }
 
@@ -108,16 +108,21 @@ test "each limit has a marker on it, which points into the usable track" {
   }
 }
 
-test "each vehicle is drawn where it stands, and stands out if it's past a limit" {
-  plan = any_plan()
+// A train that's too long can begin before its siding does.
+fn any_place() -> Meters { each(12.5, -7.5, -30, 70) }
+
+test "each vehicle with any part on its siding is drawn there, and stands out if it's past a limit" {
+  at = any_place()
+  plan = any_plan(at)
   Fleet { car, locomotive } = plan.survey.yard.fleet
   var drawn = plan.marks.filter(mark => mark.class is "car" | "locomotive" | "outside").reversed()
   for siding in plan.survey.sidings {
     road = plan.roads[siding.line]
-    var start = Meters(12.5)
+    var end = at
     for index, vehicle in [locomotive, locomotive, car, car, car, car, car] {
-      end = start + vehicle.length
-      if F64(end) > road.length() + 0.0005 { break }
+      start = end
+      end += vehicle.length
+      if end <= 0 or start >= to_meters(road.length()) { continue }
       mark = drawn.pop() else panic("a vehicle is missing")
       for corner, spot in outline(road.rails, vehicle, F64(start + end) / 2.0) {
         expect is_at(mark.points[corner], spot)
@@ -126,7 +131,6 @@ test "each vehicle is drawn where it stands, and stands out if it's past a limit
       is_inside = siding.limits is some(limits) and limits.start <= start and end <= limits.end
       expect mark.class
         == if not is_inside { "outside" } else if index < 2 { "locomotive" } else { "car" }
-      start = end
     }
   }
 
@@ -189,7 +193,7 @@ test "a switch's name leads to its toe, and a gap's size to the end that falls s
 }
 
 test "all of the yard is inside the overview's frame" {
-  plan = any_plan()
+  plan = any_plan(any_place())
   [corner, opposite] = plan.marks[0].points else panic("the ground is a box")
   for mark in plan.marks {
     expect mark.points.all(at => corner.x <= at.x <= opposite.x and opposite.y <= at.y <= corner.y)
