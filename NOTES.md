@@ -56,6 +56,8 @@
 - A train's length is the sum of its vehicles' lengths, measured along the center line.
 - A train's locomotives are toward the siding's start. A train that's too long and has no `at` is
   drawn up to the far limit.
+- Beyond an end of its siding, a train stands as if the rails ran straight on. The overview and the
+  close-ups draw each vehicle that has any part on its siding, in red if it's past a limit.
 - No radius may be less than a vehicle's length, and no width or bogie spacing more than it.
 - A piece's length or radius is at most 100 km, a coordinate 10,000 km, the clearance 10 m and a
   count 100,000. A vehicle's dimensions are from 1 to 100 m, and a switch's angle from 0.5° to 45°.

@@ -15,6 +15,10 @@ pub fn Pose.turned(self, angle: F64) -> Pose {
 
 pub fn Pose.reversed(self) -> Pose { @turned(pi) }
 
+fn Pose.moved(self, distance: F64) -> Pose {
+  Pose { ..self, point: @point + @forward() * distance }
+}
+
 // Returns the same angle, between -pi and pi.
 pub fn normal_angle(angle: F64) -> F64 { angle - tau * (angle / tau).round() }
 
@@ -61,7 +65,13 @@ fn Chain.index_at(self, distance: F64) -> Int {
 
 fn Chain.start_of(self, index: Int) -> F64 { @ends[index] - @segments[index].length }
 
+// Beyond its ends, a chain runs straight on.
 pub fn Chain.pose_at(self, distance: F64) -> Pose {
+  if distance < 0.0 { return @segments[0].start.moved(distance) }
+  if distance > @length() {
+    return @segments[@segments.size - 1].end().moved(distance - @length())
+  }
+
   index = @index_at(distance)
   @segments[index].pose_at(distance - @start_of(index))
 }

@@ -23,9 +23,17 @@ pub fn Scene.new(survey: Survey) -> Scene {
     for segment in line.chain.segments { points.extend(waypoints(segment, 1.0)) }
   }
 
-  // The margin is for the width of the tracks and the vehicles.
-  Scene { bounds: Rectangle.around(points, vec2(1.0, 0.0)).grown(3.0), bodies }
+  // A vehicle can hang well over the end of its rails.
+  around_tracks = frame(points)
+  for body in bodies {
+    points.append(body.shape.corners().filter(corner => around_tracks.distance_to(corner) > 0.0))
+  }
+
+  Scene { bounds: frame(points), bodies }
 }
+
+// The margin is for the width of the tracks and the vehicles.
+fn frame(points: [Point]) -> Rectangle { Rectangle.around(points, vec2(1.0, 0.0)).grown(3.0) }
 
 // Returns both ends of a segment, and points between them that are at most this many degrees apart.
 fn waypoints(segment: Segment, max_degrees: F64) -> List<Point> {
@@ -127,14 +135,14 @@ fn Scene.buffer_stop(self, end: Pose) -> Html {
   @outline(Rectangle { center: end.point + axis, axis, half_size: vec2(1.0, 2.5) }, "buffer")
 }
 
-// Only the vehicles that are wholly on the siding's rails are drawn.
+// A vehicle is drawn if any part of it is on the siding's rails.
 fn train_bodies(siding: Siding, chain: Chain, vehicles: Fleet) -> List<Body> {
   rails = Span { start: 0, end: units.to_meters(chain.length()) }
   var drawn = List<Body>()
   for standing in siding.standings {
     for index in 0..standing.train.vehicle_count() {
       (vehicle, span) = standing.train.vehicle(index, standing.span.start, vehicles)
-      if not rails.covers(span) { continue }
+      if span.end <= rails.start or span.start >= rails.end { continue }
       is_locomotive = index < standing.train.locomotives
       is_inside = siding.limits is some(limits) and limits.covers(span)
       class = if not is_inside { "outside" } else if is_locomotive { "locomotive" } else { "car" }
