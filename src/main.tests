@@ -772,3 +772,73 @@ test "traffic runs back from a main line's start, but not past its buffer stop" 
     """
   expect_outcome(yard, CommandResult { stdout })
 }
+
+test "a train doesn't fit under one that's past a limit" with scenarios {
+  yard = """
+    {mulga_flat.cut_text("\ntrain ").0}
+    train Done on Repair locomotives 0 cars 3 at 240
+    train Scrap on Repair locomotives 0 cars 4 at 265
+    """
+  stdout = """
+    Mulga Flat ore sidings
+
+    Track       Rails  Adjustable straight  End
+    Main    814.632 m                    -  open
+    Road-3  756.752 m            419.314 m  closed
+    Road-2  562.570 m            515.315 m  closed
+    Road-1  658.571 m            611.316 m  closed
+    Fuel    227.255 m                    -  buffer stop
+    Repair  303.180 m                    -  buffer stop
+
+    Siding   Stopping limits   Usable  Capacity
+    Road-3  139.9 to 616.9 m    477 m  39 cars + 2 locomotives
+    Road-2   43.2 to 519.4 m  476.2 m  39 cars + 2 locomotives
+    Road-1   43.2 to 615.4 m  572.2 m  48 cars + 2 locomotives
+    Fuel     43.2 to 222.2 m    179 m  14 cars + 1 locomotive
+    Repair   38.3 to 298.1 m  259.8 m  23 cars
+
+    Train  Siding  Consist       Stands at  Verdict
+    Done   Repair  3 cars   240 to 272.7 m  DOES NOT FIT: too close to Scrap
+    Scrap  Repair  4 cars   265 to 308.6 m  DOES NOT FIT: 10.5 m past a limit
+
+    """
+  expect_file_outcome(yard, CommandResult { exit_code: 1, stdout })
+}
+
+test "a train needs just the clearance from one that's too long or past a limit" with scenarios {
+  yard = """
+    siding North at 0 0 heading 0 locomotives 0
+      straight 300
+      buffer
+    siding South at 0 -10 heading 0 locomotives 0
+      straight 100
+      buffer
+    train Early on North locomotives 0 cars 3 at 2
+    train Exact on North locomotives 0 cars 2 at 35.3
+    train Near on North locomotives 0 cars 2 at 247.601
+    train Late on North locomotives 0 cars 3 at 270
+    train Under on South locomotives 0 cars 1 at 40
+    train Long on South locomotives 0 cars 9 at 1
+    """
+  stdout = """
+    Yard
+
+    Track      Rails  Adjustable straight  End
+    North  300.000 m                    -  buffer stop
+    South  100.000 m                    -  buffer stop
+
+    Siding  Stopping limits  Usable  Capacity
+    North        5 to 295 m   290 m  26 cars
+    South         5 to 95 m    90 m  8 cars
+
+    Train  Siding  Consist             Stands at  Verdict
+    Early  North   3 cars            2 to 34.7 m  DOES NOT FIT: 3 m past a limit
+    Exact  North   2 cars         35.3 to 57.1 m  fits, with 268.2 m to spare
+    Near   North   2 cars   247.601 to 269.401 m  DOES NOT FIT: too close to Late
+    Late   North   3 cars         270 to 302.7 m  DOES NOT FIT: 7.7 m past a limit
+    Under  South   1 car            40 to 50.9 m  DOES NOT FIT: too close to Long
+    Long   South   9 cars            1 to 99.1 m  DOES NOT FIT: 8.1 m too long
+
+    """
+  expect_outcome(yard, CommandResult { exit_code: 1, stdout })
+}
