@@ -79,7 +79,7 @@ spec fn Siding.judges(self, standing: Standing, train: Train, vehicles: Fleet) -
     }
 }
 
-// Whether the trains that fit keep apart, and each has to spare what they all leave.
+// Whether the trains that fit keep clear of the rest, and each has to spare what they all leave.
 spec fn Siding.is_shared_at(self, clearance: Meters) -> Bool {
   trains.are_apart(@standings, clearance) and every standing in @standings {
     if standing.verdict is :fits(spare) {

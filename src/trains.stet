@@ -116,11 +116,11 @@ spec fn clash(alone: [Standing], one: Int, other: Int, spacing: Spacing) -> Bool
       or spacing.is_close_by_air(alone[one], alone[other]))
 }
 
-// Whether any two trains that fit have the clearance between them, along the rails.
+// Whether each train that fits leaves the clearance to every other, along the rails.
 pub spec fn are_apart(standings: [Standing], clearance: Meters) -> Bool {
   every index, one in standings {
     every at, other in standings {
-      if at != index and one.fits() and other.fits() {
+      if at != index and one.fits() {
         one.span.end + clearance <= other.span.start or other.span.end + clearance <= one.span.start
       }
     }

@@ -3,6 +3,7 @@ import random
 import ../plan/sheet
 import ../plan/viewer { panels }
 import ../report
+import ../samples { yard_of }
 import ../survey { Siding, Survey }
 import ../trains { Train }
 import ../units { Meters, Span, to_meters }
@@ -65,24 +66,21 @@ fn room_between(one: Parked, other: Parked) -> F64 {
   least
 }
 
-test "a train between the limits fits just when it leaves the clearance to the others there" {
-  set_time_limit(120s)
-  yard = any_sharing_yard(each(Shape.all), each(0..16))
+fn check_verdicts(yard: Yard) {
   roads = lay_roads(yard)
   clearance = F64(yard.clearance)
   for siding in Survey(yard).sidings {
     limits = siding.limits else continue
     road = roads[siding.line]
     parked = yard.trains[road.track.name].map(train => park(train, road, yard))
-    inside =
-      parked.filter(train => limits.start <= train.span.start and train.span.end <= limits.end)
     taken = siding.standings
       .filter(standing => standing.fits())
       .sum(standing => span_of(standing.train, yard).length())
     for index, one in parked {
       verdict = siding.standings[index].verdict
-      others = inside.filter(other => other.name != one.name)
-      expect (verdict is :fits(_) | :too_close(_)) == (others.size < inside.size)
+      others = parked.filter(other => other.name != one.name)
+      is_inside = limits.start <= one.span.start and one.span.end <= limits.end
+      expect (verdict is :fits(_) | :too_close(_)) == is_inside
       if verdict is :fits(spare) {
         expect spare >= 0 and spare == limits.length() - taken
         expect others.all(other => room_between(one, other) >= clearance - 0.003)
@@ -95,6 +93,26 @@ test "a train between the limits fits just when it leaves the clearance to the o
       }
     }
   }
+}
+
+test "a train between the limits fits just when it leaves the clearance to every other" {
+  set_time_limit(120s)
+  check_verdicts(any_sharing_yard(each(Shape.all), each(0..16)))
+}
+
+// The hook's buffer stop points at its own straight, 160 m from the start. No traffic gets there,
+// so the limits don't keep a train away.
+test "a train that hangs over an end is too close to any that it comes near, however far by rail" {
+  yard = yard_of("""
+    siding Hook at 0 0 heading 0 locomotives 0
+      straight 200
+      curve left radius 40 angle 270
+      straight 35
+      buffer
+    train Under on Hook locomotives 1 cars 4 at {each(20.0, 91.8, 91.9, 130.0, 162.1, 162.2)}
+    train Over on Hook locomotives 1 cars {each(0, 1, 9)} at {each(393.3, 393.4, 410.0, 430.6, 430.7)}
+    """)
+  check_verdicts(yard)
 }
 
 test "sharing changes no limit, nor what a train blocks, nor why it wouldn't fit alone" {
