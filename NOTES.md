@@ -1,13 +1,5 @@
 # Notes
 
-## Open questions
-- The ticket on sharing a siding only checks each train against the limits, so two could be said to
-  fit in the same place. Rule 8 forbids that, so neither of them fits. Should the one that's listed
-  first keep its place instead?
-- A train between the limits still fits if it's too close only to one that's too long or past a
-  limit. That's what the ticket says, rule 8 allows it, and the exit code is 1 anyway. Should it fail
-  too?
-
 ## Rules that must always hold
 1. A car or a locomotive that stands between the stopping limits leaves the clearance to anything
    that passes on another track, with the overhang of both on curves, unless its siding is allowed
@@ -19,7 +11,8 @@
 6. Track ends that fail to meet are shown with their gap, and are never bent together.
 7. A train marked as fitting leaves the clearance to anything passing on every other track, except
    those that its verdict names, and its siding is allowed to block all of those.
-8. Two trains marked as fitting always leave the clearance between them, even on the same siding.
+8. Two trains marked as fitting always leave the clearance between them. A train marked as fitting
+   leaves it to every other train on its siding too, whatever that train's verdict.
 9. Nothing that `allow` brings shows in the report or the plan of a yard with no `allow` line.
 10. Every train that's listed has exactly one verdict, the same in the report and on the plan.
 11. Nothing that sharing a siding brings shows in the report or the plan of a yard with at most one
@@ -85,10 +78,11 @@
 
 ## Sharing a siding
 - A siding takes any number of trains if each has an `at`. Their names don't have to differ.
-- Two trains between the limits are too close if there's less than the clearance between them, along
-  the rails or between any two of their vehicles. So on a curve, where the inner corners come
-  together, they need a little more than the clearance along the rails.
-- Neither of those fits, so neither names what it blocks or counts against the amount to spare.
+- A train between the limits is too close to another if there's less than the clearance between them,
+  along the rails or between any two of their vehicles. So on a curve, where the inner corners come
+  together, they need a little more than the clearance along the rails. Vehicles beyond an end of
+  the siding count too, even those that aren't drawn.
+- A train that's too close doesn't name what it blocks, or count against the amount to spare.
 - The verdict names one other train: the first listed that's too close along the rails, or else the
   first whose vehicles are.
 - The amount to spare is the usable length less all the trains that fit. It includes the room between

@@ -1,11 +1,11 @@
-// Whether two trains that stand between the same siding's limits leave the clearance between them.
+// Whether two trains that stand on the same siding leave the clearance between them.
 import ./fleet { Fleet }
 import ./fouling { rounding_allowance }
 import ./geometry { Chain }
 import ./overhang
 import ./rectangle { Rectangle }
 import ./trains { Standing }
-import ./units { Meters, Span }
+import ./units { Meters, Span, to_meters }
 
 pub data Spacing { chain: read Chain, vehicles: Fleet, clearance: Meters }
 
@@ -19,28 +19,51 @@ pub fn Spacing.is_close_by_rail(self, one: Standing, other: Standing) -> Bool {
 }
 
 // On a curve, the vehicles' inner corners are closer than the trains are by rail. The nearest two
-// needn't be those at the ends, if a small vehicle is coupled to a wide one.
+// needn't be those at the ends: a small vehicle may be coupled to a wide one, and a train that
+// hangs over an end may lie across its own siding. One of the two has to be between the limits.
 pub fn Spacing.is_close_by_air(self, one: Standing, other: Standing) -> Bool {
-  if rails_between(one.span, other.span) >= @reach() { return false }
-  theirs = @bodies_toward(other, one.span)
-  air = F64(@clearance) - rounding_allowance
-  @bodies_toward(one, other.span).any(body => theirs.any(near => body.is_closer_than(air, near)))
+  rails = Span { start: 0, end: to_meters(@chain.length()) }
+  are_on_rails = rails.covers(one.span) and rails.covers(other.span)
+  if are_on_rails and rails_between(one.span, other.span) >= @reach() { return false }
+  @are_close(@cut(one, 0, one.train.vehicle_count()), @cut(other, 0, other.train.vehicle_count()))
 }
 
-// Vehicles that are this far apart by rail are clear. All of each is within its own length of its
-// place on the track, and for up to half a circle of the tightest curve, a chord is over half as
-// long as its rails. Beyond that the siding would foul itself, which its limits rule out.
-fn Spacing.reach(self) -> Meters {
-  (max(@vehicles.car.length, @vehicles.locomotive.length) * 2 + @clearance) * 2
+// Vehicles on the rails are clear if they're this far apart by rail. All of each is within its own
+// length of its place on the track, and for up to half a circle of the tightest curve, a chord is
+// over half as long as its rails. Beyond that the siding would foul itself, which its limits rule
+// out.
+fn Spacing.reach(self) -> Meters { (@longest() * 2 + @clearance) * 2 }
+
+fn Spacing.longest(self) -> Meters { max(@vehicles.car.length, @vehicles.locomotive.length) }
+
+// Some of a train's vehicles, coupled together.
+data Cut { standing: read Standing, first: Int, count: Int, span: Span }
+
+fn Spacing.cut(self, standing: Standing, first: Int, count: Int) -> Cut {
+  (_, front) = standing.train.vehicle(first, standing.span.start, @vehicles)
+  (_, rear) = standing.train.vehicle(first + count - 1, standing.span.start, @vehicles)
+  Cut { standing, first, count, span: Span { start: front.start, end: rear.end } }
 }
 
-// Returns enough of the train's vehicles to cover the reach, from its end that's nearer to `other`.
-fn Spacing.bodies_toward(self, standing: Standing, other: Span) -> List<Rectangle> {
-  shortest = min(@vehicles.car.length, @vehicles.locomotive.length)
-  count = standing.train.vehicle_count()
-  List.filled_by(min(count, @reach().units.ceil_div(shortest.units)), from_end => {
-    index = if other.start < standing.span.start { from_end } else { count - 1 - from_end }
-    (vehicle, span) = standing.train.vehicle(index, standing.span.start, @vehicles)
-    overhang.body_at(@chain, vehicle, F64(span.start + span.end) / 2.0)
-  })
+fn Cut.middle(self) -> F64 { F64(@span.start + @span.end) / 2.0 }
+
+// Halves the cuts until they're plainly apart, or are one vehicle each. No corner is further from a
+// cut's middle than half of its length and half of a vehicle's.
+fn Spacing.are_close(self, one: Cut, other: Cut) -> Bool {
+  if one.count < other.count { return @are_close(other, one) }
+  apart = (@chain.pose_at(one.middle()).point - @chain.pose_at(other.middle()).point).length()
+  lengths = F64(one.span.length() + other.span.length())
+  if apart >= lengths / 2.0 + F64(@longest() + @clearance) { return false }
+  if one.count == 1 {
+    return @first_body(one).is_closer_than(F64(@clearance) - rounding_allowance, @first_body(other))
+  }
+
+  half = one.count / 2
+  @are_close(@cut(one.standing, one.first, half), other)
+    or @are_close(@cut(one.standing, one.first + half, one.count - half), other)
+}
+
+fn Spacing.first_body(self, cut: Cut) -> Rectangle {
+  (vehicle, span) = cut.standing.train.vehicle(cut.first, cut.standing.span.start, @vehicles)
+  overhang.body_at(@chain, vehicle, F64(span.start + span.end) / 2.0)
 }

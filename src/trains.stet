@@ -27,7 +27,7 @@ pub type Verdict =
   | too_long(excess: Meters)
   | misplaced(overrun: Meters)  // It's short enough, but it stands past a limit.
   | nowhere_to_stand
-  // Both are between the limits, without the clearance between them.
+  // It's between the limits, but without the clearance from another train.
   | too_close(other_train: Text)
 
 // Only this module makes these, so a verdict is always about the span that's drawn.
@@ -105,13 +105,12 @@ fn judge(occupied: Span, limits: Span?) -> Verdict {
   if overrun > 0 { :misplaced(overrun) } else { :fits(spare) }
 }
 
-// Whether these are two different trains that would each fit alone, but not together.
+// Whether one train would fit alone, but is too close to the other, whatever that one's verdict.
 spec fn clash(alone: [Standing], one: Int, other: Int, spacing: Spacing) -> Bool {
   0 <= one < alone.size
     and 0 <= other < alone.size
     and one != other
     and alone[one].fits()
-    and alone[other].fits()
     and (spacing.is_close_by_rail(alone[one], alone[other])
       or spacing.is_close_by_air(alone[one], alone[other]))
 }
@@ -169,8 +168,8 @@ pub fn stand_all(
   share(alone, limits.map(span => span.length()) else 0, spacing)
 }
 
-// Judges a siding's trains together, given what `stand` says of each alone. Two that are too close
-// both lose their places, so which trains fit doesn't depend on the order that they're listed in.
+// Judges a siding's trains together, given what `stand` says of each alone. Of two that are too
+// close neither fits, so which trains do doesn't depend on the order that they're listed in.
 fn share(alone: [Standing], usable: Meters, spacing: Spacing) -> List<Standing> {
   claim result.size == alone.size
   claim every index, standing in result {
@@ -226,11 +225,11 @@ fn find_too_close(alone: [Standing], index: Int, spacing: Spacing) -> Int? {
   one = alone[index]
   if not one.fits() { return none }
   for at, other in alone {
-    if at != index and other.fits() and spacing.is_close_by_rail(one, other) { return at }
+    if at != index and spacing.is_close_by_rail(one, other) { return at }
   }
 
   for at, other in alone {
-    if at != index and other.fits() and spacing.is_close_by_air(one, other) { return at }
+    if at != index and spacing.is_close_by_air(one, other) { return at }
   }
 
   none

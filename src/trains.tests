@@ -53,6 +53,9 @@ test "a long train is too close to each that's inside it, and none of them takes
     == [:too_close("T3"), :fits(450), :too_close("T3"), :too_close("T0")]
 }
 
-test "a train that's too long or past a limit keeps its verdict, and changes no other" {
-  expect shared_verdicts([(4, 2), (4, 20), (45, 3)]) == [:misplaced(1), :fits(450), :too_long(1)]
+test "a train that's too long or past a limit keeps its verdict, and no train fits too close to it" {
+  expect shared_verdicts([(4, 2), (4, 20), (45, 3)])
+    == [:misplaced(1), :too_close("T0"), :too_long(1)]
+  expect shared_verdicts([(4, 2), (4, 46.499)]) == [:misplaced(1), :too_close("T0")]
+  expect shared_verdicts([(4, 2), (4, 46.5)]) == [:misplaced(1), :fits(450)]
 }
