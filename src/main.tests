@@ -842,3 +842,43 @@ test "a train needs just the clearance from one that's too long or past a limit"
     """
   expect_outcome(yard, CommandResult { exit_code: 1, stdout })
 }
+
+test "a join that misses only in angle is headed with the angle" with scenarios {
+  yard = """
+    yard Crossing loop
+    clearance 0.5
+    end-margin 3
+    car length 11 width 3.3 bogies 7
+    locomotive length 22 width 3.1 bogies 14
+    track Main at 0 0 heading 0
+      straight 50
+      switch W facing left radius 200 angle 10
+      straight 400
+      switch E trailing left radius 200 angle 10
+      straight 50
+    siding Loop from W locomotives 2
+      curve right radius 200 angle 10
+      straight adjustable
+      curve right radius 199.2 angle 10.02
+      join E
+    train Ore on Loop locomotives 2 cars 31
+    """
+  stdout = """
+    Crossing loop
+
+    Track                Rails  Adjustable straight  End
+    Main             569.991 m                    -  open
+    Loop             435.793 m            331.143 m  GAP 0.02°
+    the branch of E   34.907 m                    -  open
+
+    Siding  Stopping limits   Usable  Capacity
+    Loop    39.3 to 417.1 m  377.8 m  30 cars + 2 locomotives
+
+    Train  Siding  Consist                        Stands at  Verdict
+    Ore    Loop    31 cars + 2 locomotives  32.1 to 417.1 m  DOES NOT FIT: 7.2 m too long
+
+    Loop misses switch E: it ends 0.02° askew to the right.
+
+    """
+  expect_file_outcome(yard, CommandResult { exit_code: 1, stdout })
+}
