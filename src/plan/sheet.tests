@@ -1,3 +1,4 @@
+import ../report
 import ../samples { passing_loop, with_spur, yard_of }
 import ../yard_file
 import ./viewer { of_class, panels }
@@ -47,6 +48,31 @@ test "each siding is labeled with its capacity, and each track and switch with i
 
 test "a gap is labeled with its size" {
   expect plan_of(passing_loop.replace("adjustable", "330")).contains(">GAP 1.072 m</text>")
+}
+
+test "wherever a gap is headed, it's by a miss that's too large for the ends to meet" {
+  short_mm = each(0, 1, 4, 6, 1500)
+  (askew, rounded) =
+    each((0.0, ""), (0.009, ""), (0.011, "0.011"), (-0.0204, "0.02"), (-90.0, "90"))
+
+  // The branch ends at 50, 13.3975.
+  x = 50.0 + 10.0 * (30.0 + askew).to_radians().cos() + F64(short_mm) / 1000.0
+  y = 13.3975 + 10.0 * (30.0 + askew).to_radians().sin()
+  surveyed = Survey(yard_of("""
+    track Main at 0 0 heading 0
+      switch S facing left radius 100 angle 30
+    track Lead at {x.to_fixed(3)} {y.to_fixed(3)} heading {210.0 + askew}
+      straight 10
+      join S
+    """))
+  size: Text = if short_mm > 5 { "{F64(short_mm) / 1000.0} m" } else { "{rounded}°" }
+  count = if short_mm > 5 or askew.abs() > 0.01 { 3 } else { 0 }
+
+  // They're in the report, on the overview and over the close-up.
+  written = report.write(surveyed).lines().map(line => Text(line))
+    + panels(draw(surveyed)).flat_map(panel => panel.marks.map(mark => mark.words))
+  expect written.filter_map(words => some(Text(try words.cut_text("GAP ").1)))
+    == List.filled(count, size)
 }
 
 test "each limit is given with its reason, and each train with its verdict" {
