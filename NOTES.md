@@ -26,6 +26,7 @@
   clear stretches, and its stopping limits and capacity are those of the longest.
 - A loop with a gap keeps its capacity, for the rails as they lie.
 - Ends meet if they're within 5 mm and 0.01°. Even then, nothing is moved.
+- A gap is headed with its distance, or with its angle, to 0.001°, if its ends are within 5 mm.
 - An adjustable straight gets the length, to the millimeter and never below 0, that leaves the
   smallest gap. If it joins a switch in its own track, it has to come after that switch.
 - A branch that its track fails to reach counts as a short running track, and can be fouled.

@@ -49,9 +49,9 @@ pub fn Gap.overshoot(self) -> F64 { @wanted.forward().dot(@reached.point - @want
 pub fn Gap.offset(self) -> F64 { @wanted.forward().cross(@reached.point - @wanted.point) }
 pub fn Gap.angle(self) -> F64 { normal_angle(@reached.heading - @wanted.heading) }
 
-fn Gap.is_closed(self) -> Bool {
-  @distance() <= meeting_distance and @angle().abs() <= meeting_angle
-}
+pub fn Gap.meets_in_position(self) -> Bool { @distance() <= meeting_distance }
+
+fn Gap.is_closed(self) -> Bool { @meets_in_position() and @angle().abs() <= meeting_angle }
 
 // Whether a segment has the length and the curvature that the planner listed.
 spec fn is_as_listed(segment: Segment, piece: Piece, adjustable_length: Meters) -> Bool {

@@ -122,7 +122,10 @@ fn gap_line(line: Line) -> Text? {
   "{line.name} {describe_gap(gap)}.\n"
 }
 
-pub fn gap_size(gap: Gap) -> Text { "GAP {figure(to_meters(gap.distance()))} m" }
+pub fn gap_size(gap: Gap) -> Text {
+  if gap.meets_in_position() { return "GAP {rounded_size(gap.angle().to_degrees())}°" }
+  "GAP {figure(to_meters(gap.distance()))} m"
+}
 
 pub fn describe_gap(gap: Gap) -> Text {
   along = describe_error(gap.overshoot(), " m", "too far", "short")
@@ -134,7 +137,9 @@ pub fn describe_gap(gap: Gap) -> Text {
 
 // Returns none for an amount that would print as 0.
 fn describe_error(amount: F64, unit: Str, if_positive: Str, if_negative: Str) -> Text? {
-  size = amount.abs().round_to(3)
+  size = rounded_size(amount)
   if size == 0.0 { return none }
   "{size}{unit} {if amount > 0.0 { if_positive } else { if_negative }}"
 }
+
+fn rounded_size(amount: F64) -> F64 { amount.abs().round_to(3) }
