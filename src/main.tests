@@ -882,3 +882,35 @@ test "a join that misses only in angle is headed with the angle" with scenarios 
     """
   expect_file_outcome(yard, CommandResult { exit_code: 1, stdout })
 }
+
+test "a loop that closes only within the tolerance keeps its last car" with scenarios {
+  yard = """
+    track Main at 0 0 heading 0
+      straight 100
+      switch W facing left radius 1200 angle 1:12
+      straight 986.95
+      switch E trailing left radius 1200 angle 1:12
+      straight 100
+    siding Loop from W locomotives 2
+      curve right radius 1200 angle 1:12
+      straight adjustable
+      curve right radius 1198 angle 4.77
+      join E
+    train Ore on Loop locomotives 2 cars 87
+    """
+  stdout = """
+    Yard
+
+    Track       Rails  Adjustable straight  End
+    Main   1386.604 m                    -  open
+    Loop   1187.064 m            788.019 m  closed
+
+    Siding   Stopping limits   Usable  Capacity
+    Loop    96.7 to 1090.3 m  993.6 m  87 cars + 2 locomotives
+
+    Train  Siding  Consist                         Stands at  Verdict
+    Ore    Loop    87 cars + 2 locomotives  96.8 to 1090.3 m  fits, with 0.1 m to spare
+
+    """
+  expect_outcome(yard, CommandResult { stdout })
+}
