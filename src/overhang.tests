@@ -42,6 +42,10 @@ fn winding_track(parts: [Part]) -> Chain {
   Chain(segments)
 }
 
+fn vehicle_of(width: Short, bogie_spacing: Short) -> Vehicle {
+  Vehicle { length: 22, width: units.Meters(width), bogie_spacing: units.Meters(bogie_spacing) }
+}
+
 test "the swept bounds hold the vehicle all the way, whatever its shape and the curves" (
   parts: List<Part>,
   width: Short,
@@ -49,17 +53,34 @@ test "the swept bounds hold the vehicle all the way, whatever its shape and the 
   start: Short,
 ) {
   chain = winding_track(parts)
-  vehicle = Vehicle {
-    length: 22,
-    width: units.Meters(width),
-    bogie_spacing: units.Meters(bogie_spacing),
-  }
-
+  vehicle = vehicle_of(width, bogie_spacing)
   for distance in [0.01, 0.3, 2.0, 9.0, 70.0] {
     bounds = swept_bounds(chain, vehicle, F64(start), F64(start) + distance)
     for step in 0..=40 {
       body = body_at(chain, vehicle, F64(start) + distance * F64(step) / 40.0)
       expect body.corners().all(corner => bounds.distance_to(corner) < 1e-5)
+    }
+  }
+}
+
+test "over a centimeter, the swept bounds hold the vehicle and little else, even as it crosses a miss" (
+  before: Part,
+  after: Part,
+  width: Short,
+  bogie_spacing: Short,
+) {
+  chain = winding_track([before, after])
+  vehicle = vehicle_of(width, bogie_spacing)
+  joint = 10.0 + F64(before.length)
+  crossings = [-1.0, 1.0].map(direction => position_from_bogie(chain, vehicle, joint, direction))
+  for place in crossings + [joint] {
+    for from in [place - 0.0117, place - 0.0063, place - 0.0011, place + 0.0013] {
+      bounds = swept_bounds(chain, vehicle, from, from + 0.01)
+      corners = List
+        .filled_by(78, step => body_at(chain, vehicle, from + 0.01 * F64(step) / 77.0))
+        .flat_map(body => copy body.corners()[..])
+      expect corners.all(corner => bounds.distance_to(corner) < 1e-5)
+      expect (bounds.half_size - Rectangle.around(corners, bounds.axis).half_size).length() < 0.001
     }
   }
 }

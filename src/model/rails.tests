@@ -164,7 +164,7 @@ test "every track lies where the model lays it, and closes or misses as it does"
 }
 
 test "the yards that are meant to close do, and a broken loop doesn't" {
-  shape: Shape = each(:closed_loop, :ladder, :balloon, :broken_loop)
+  shape: Shape = each(:closed_loop, :ladder, :balloon, :barely_closed_loop, :broken_loop)
   joining = lay_roads(any_yard(shape, each(0..20))).filter(road => road.track.end is :join(_))
   expect not joining.is_empty() and joining.all(road => road.is_joined == (shape != :broken_loop))
 }

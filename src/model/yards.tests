@@ -16,6 +16,7 @@ pub type Shape =
   | two_crossings
   | alongside
   | loose_ends
+  | barely_closed_loop
 
 // `longest` is the length of the longer vehicle, and so the least radius.
 type Dice { rng: random.Rng, longest: F64 = 0.0 }
@@ -105,6 +106,29 @@ fn Dice.passing_loop(edit self, is_broken: Bool) -> Text {
       straight adjustable
       curve right {if is_broken { @bend(10.0, 20.0) } else { bend }}
       {spread}
+      join E
+    """
+}
+
+// The last straight takes the loop 4 mm to the side of its switch, and the last curve leaves it
+// askew. The join is near the far limit, so a vehicle there may have a bogie on each side of it.
+fn Dice.barely_closed_loop(edit self) -> Text {
+  radius = @between(100.0, 160.0)
+  degrees = (1.0 - @between(3.0, 5.0) / radius).acos().to_degrees().round_to(1)
+  bend = "radius {radius} angle {degrees}"
+  askew = @between(-9.0, 9.0).round() / 1000.0
+  extra = 0.004 / degrees.to_radians().sin() - radius * askew.to_radians()
+  """
+    track Main {@origin()}
+      switch W facing left {bend}
+      {@straight(130.0, 170.0)}
+      switch E trailing left {bend}
+    siding Loop from W locomotives 1
+      straight 1
+      curve right {bend}
+      straight adjustable
+      curve right radius {radius} angle {(degrees + askew).to_fixed(3)}
+      straight {(1.0 + extra).to_fixed(3)}
       join E
     """
 }
@@ -276,6 +300,7 @@ pub fn any_yard(shape: Shape, seed: Int) -> Yard {
     :two_crossings => dice.two_crossings()
     :alongside => dice.alongside()
     :loose_ends => dice.loose_ends()
+    :barely_closed_loop => dice.barely_closed_loop()
   }
 
   mirrored = tracks.replace("left", "?").replace("right", "left").replace("?", "right")
