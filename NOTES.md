@@ -43,6 +43,7 @@
 - Clearance is judged to the nearest millimeter. Sway and cant have to be included in it.
 - Fouls are found to within a centimeter of air, on the safe side. Limits are then rounded inward to
   0.1 m. So on curves of about 100 m radius or less, a few millimeters to spare can count as a foul.
+  A few centimeters can, where both of a vehicle's bogies cross joins that barely meet at once.
 - A clearance that's longer than a vehicle is accepted. If it's more than two or three times a
   siding's tightest radius, traffic that's only ahead counts as passing, and nothing can stand.
 - A clear stretch has to hold a car. One that begins where a locomotive would foul is only drawn as

@@ -63,12 +63,7 @@ test "the swept bounds hold the vehicle all the way, whatever its shape and the 
   }
 }
 
-test "over a centimeter, the swept bounds hold the vehicle and little else, even as it crosses a miss" (
-  before: Part,
-  after: Part,
-  width: Short,
-  bogie_spacing: Short,
-) {
+fn check_crossing(before: Part, after: Part, width: Short, bogie_spacing: Short) {
   chain = winding_track([before, after])
   vehicle = vehicle_of(width, bogie_spacing)
   joint = 10.0 + F64(before.length)
@@ -80,7 +75,27 @@ test "over a centimeter, the swept bounds hold the vehicle and little else, even
         .filled_by(78, step => body_at(chain, vehicle, from + 0.01 * F64(step) / 77.0))
         .flat_map(body => copy body.corners()[..])
       expect corners.all(corner => bounds.distance_to(corner) < 1e-5)
+
+      // Between two jumps that come almost at once, the vehicle swings out unseen by these samples.
+      if before.is_misaligned and after.is_misaligned and before.length == bogie_spacing {
+        continue
+      }
+
       expect (bounds.half_size - Rectangle.around(corners, bounds.axis).half_size).length() < 0.001
     }
   }
+}
+
+test "over a centimeter, the bounds hold the vehicle and little else, even as it crosses a miss" (
+  before: Part,
+  after: Part,
+  width: Short,
+  bogie_spacing: Short,
+) {
+  check_crossing(before, after, width, bogie_spacing)
+}
+
+test "a bogie doesn't flicker across a miss while the other is on a tight curve" {
+  straight = Part { length: 1, turn: 0, is_misaligned: false }
+  check_crossing(straight, Part { length: 8, turn: 2, is_misaligned: true }, 1, 8)
 }

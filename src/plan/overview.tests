@@ -98,12 +98,12 @@ test "each limit has a marker on it, which points into the usable track" {
   expect drawn.size == 2 * plan.limited().size
   for index, (road, limits) in plan.limited() {
     for (marker, limit, inward) in [
-      (drawn[2 * index], F64(limits.start), 0.1),
-      (drawn[2 * index + 1], F64(limits.end), -0.1),
+      (drawn[2 * index], F64(limits.start), 0.001),
+      (drawn[2 * index + 1], F64(limits.end), -0.001),
     ] {
       expect is_at(marker.base(), spot_at(road.rails, limit))
       ahead = spot_at(road.rails, limit + inward) - spot_at(road.rails, limit)
-      expect (marker.direction() - vec2(ahead.x, ahead.y) / 0.1).length() < 0.01
+      expect (marker.direction() - vec2(ahead.x, ahead.y) / 0.001).length() < 0.01
     }
   }
 }
