@@ -8,7 +8,7 @@ import ./fleet { Fleet, Vehicle }
 import ./geometry { Chain }
 import ./layout { Layout }
 import ./limits { Foul }
-import ./overhang { position_from_bogie, swept_bounds }
+import ./overhang { Sweep, position_from_bogie }
 import ./rectangle { Rectangle }
 import ./routes { Route }
 import ./units { Meters, Span }
@@ -48,12 +48,12 @@ pub fn Zone.conflict_at(self, chain: Chain, position: Meters) -> Conflict {
 
   // A foul's place is only known to the search's resolution, so the outline covers that much.
   middle = F64(position) + F64(@vehicle.length) / 2.0
-  parked = swept_bounds(chain, @vehicle, middle - F64(resolution), middle + F64(resolution))
+  parked = Sweep(chain, @vehicle, middle - F64(resolution), middle + F64(resolution)).bounds
   Conflict { line: cause.line, parked, passing: cause.passing }
 }
 
 // A vehicle that runs along part of a route. Positions are from the start of the route's line.
-data Passage { route: Size, vehicle: Vehicle, from: F64, to: F64, bounds: Rectangle }
+data Passage { route: Size, vehicle: Vehicle, from: F64, to: F64, sweep: Sweep }
 
 // Every movement of every vehicle in the yard.
 pub type Traffic { routes: List<Route>, passages: List<Passage> = [] }
@@ -90,16 +90,14 @@ fn reach_from_bogie(vehicle: Vehicle) -> F64 {
 
 fn Traffic.passage(self, index: Size, vehicle: Vehicle, from: F64, to: F64) -> Passage {
   route = @routes[index]
-  bounds = swept_bounds(route.chain, vehicle, route.offset + from, route.offset + to)
-  Passage { route: index, vehicle, from, to, bounds }
+  sweep = Sweep(route.chain, vehicle, route.offset + from, route.offset + to)
+  Passage { route: index, vehicle, from, to, sweep }
 }
 
 fn Traffic.halves(self, whole: Passage) -> [Passage; 2] {
   middle = (whole.from + whole.to) / 2.0
-  [
-    @passage(whole.route, whole.vehicle, whole.from, middle),
-    @passage(whole.route, whole.vehicle, middle, whole.to),
-  ]
+  [first, second] = whole.sweep.halves(@routes[whole.route].chain, whole.vehicle)
+  [Passage { ..whole, to: middle, sweep: first }, Passage { ..whole, from: middle, sweep: second }]
 }
 
 // Returns the zones where this vehicle would foul if it stood on the line, in the order that they
@@ -209,19 +207,19 @@ fn Search.scan(self, positions: Span, groups: [Group], edit zones: ZonesByGroup)
 }
 
 // The parked vehicle, anywhere in a range. As in a Passage, the positions are of its middle.
-data Parked { from: F64, to: F64, bounds: Rectangle }
+data Parked { from: F64, to: F64, sweep: Sweep }
 
 // As in a Foul, `positions` are those of the vehicle's nearer end.
 fn Search.park(self, positions: Span) -> Parked {
   from = F64(positions.start) + F64(@vehicle.length) / 2.0
   to = from + F64(positions.length())
-  Parked { from, to, bounds: swept_bounds(@chain, @vehicle, from, to) }
+  Parked { from, to, sweep: Sweep(@chain, @vehicle, from, to) }
 }
 
 fn Search.may_conflict(self, parked: Parked, passage: Passage) -> Bool {
   is_same_track = @traffic.routes[passage.route].line == @line
     and max(passage.to - parked.from, parked.to - passage.from) < @half_circle
-  not is_same_track and parked.bounds.is_closer_than(@clearance, passage.bounds)
+  not is_same_track and parked.sweep.may_be_closer_than(@clearance, passage.sweep)
 }
 
 fn Search.keep_nearby(
@@ -278,7 +276,7 @@ fn Search.add_zone(self, edit by_group: ZonesByGroup, positions: Span, fouled: P
   line = @traffic.routes[fouled.route].line
   allowed = @group_of(fouled)
   edit zones = by_group.get_or_insert(allowed, [])
-  cause = Cause { last: positions.end, line, passing: fouled.bounds }
+  cause = Cause { last: positions.end, line, passing: fouled.sweep.bounds }
   if edit zones.last() is some(zone) and zone.foul.last == positions.start {
     zone.foul.last = positions.end
     zone.causes.push(cause)

@@ -48,48 +48,109 @@ pub fn position_from_bogie(chain: Chain, vehicle: Vehicle, bogie: F64, direction
   bogie + direction * by_rail / 2.0
 }
 
-// Returns a rectangle that holds the vehicle at every position from `from` to `to`. It's exact on a
-// straight, and on a curve it tightens as the two come together.
-pub fn swept_bounds(chain: Chain, vehicle: Vehicle, from: F64, to: F64) -> Rectangle {
-  first = body_at(chain, vehicle, from)
-  last = body_at(chain, vehicle, to)
+// A vehicle at every position from `from` to `to`. The bounds hold all of that. They're exact on a
+// straight, and on a curve they tighten as the two come together.
+pub type Sweep {
+  pub readonly bounds: Rectangle,
+  from: F64,
+  to: F64,
+  ends: [Rectangle; 2],
+  stray: Stray,
+}
+
+pub fn Sweep.new(chain: Chain, vehicle: Vehicle, from: F64, to: F64) -> Sweep {
+  ends = [body_at(chain, vehicle, from), body_at(chain, vehicle, to)]
+  sweep_between(chain, vehicle, from, to, ends)
+}
+
+// The chain and the vehicle have to be those that it was made from.
+pub fn Sweep.halves(self, chain: Chain, vehicle: Vehicle) -> [Sweep; 2] {
+  middle = (@from + @to) / 2.0
+  body = body_at(chain, vehicle, middle)
+  [
+    sweep_between(chain, vehicle, @from, middle, [@ends[0], body]),
+    sweep_between(chain, vehicle, middle, @to, [body, @ends[1]]),
+  ]
+}
+
+fn sweep_between(
+  chain: Chain,
+  vehicle: Vehicle,
+  from: F64,
+  to: F64,
+  ends: [Rectangle; 2],
+) -> Sweep {
+  [first, last] = ends
   axis = (first.axis + last.axis).normalize() else first.axis
   stray = max_stray(chain, vehicle, from, to)
+  margin = stray.at(first.half_size.length())
 
   // A bogie's jump over a miss doesn't shrink with the range, so there the vehicle is followed in
   // tiny steps. Apart from the jump, no corner moves twice as far as the vehicle does. If both
-  // bogies jump, no step may fall between the two, so the wider bounds have to do.
+  // bogies jump, the steps might skip what's between the two, so the wider bounds have to do.
   step = (to - from) / F64(tiny_steps)
-  if to - from < short_range
-      and stray > 2.0 * step
-      and jumps(chain, vehicle, from, to).any(jump => jump < 1e-6) {
+  is_followed = to - from < short_range
+    and margin > 2.0 * step
+    and jumps(chain, vehicle, from, to).any(jump => jump < 1e-6)
+  bounds = if is_followed {
     var corners = List<Point>()
     for index in 0..=tiny_steps {
       corners.extend(body_at(chain, vehicle, from + step * F64(index)).corners())
     }
 
-    return Rectangle.around(corners, axis).grown(2.0 * step)
+    Rectangle.around(corners, axis).grown(2.0 * step)
+  } else {
+    [a, b, c, d] = first.corners()
+    [e, f, g, h] = last.corners()
+    Rectangle.around([a, b, c, d, e, f, g, h], axis).grown(margin)
   }
 
-  [a, b, c, d] = first.corners()
-  [e, f, g, h] = last.corners()
-  Rectangle.around([a, b, c, d, e, f, g, h], axis).grown(stray)
+  Sweep { bounds, from, to, ends, stray }
 }
 
-// Returns how far a corner can stray from the straight line between its first and last places.
-//
+// This is false only if the two keep the clearance, wherever each is in its range.
+pub fn Sweep.may_be_closer_than(self, clearance: F64, other: Sweep) -> Bool {
+  @bounds.is_closer_than(clearance, other.bounds)
+    and not @has_to_one_side(other, clearance)
+    and not other.has_to_one_side(self, clearance)
+}
+
+// Whether all of the other vehicle stays the clearance beyond one side of this one. The side turns
+// with the vehicle, so halving the ranges leaves a quarter of the doubt, where the bounds keep
+// half. That's what rules out roads that only just clear each other all around a curve.
+fn Sweep.has_to_one_side(self, other: Sweep, clearance: F64) -> Bool {
+  side = if @ends[0].axis.cross(other.bounds.center - @ends[0].center) > 0.0 { 1.0 } else { -1.0 }
+  needed = @ends[0].half_size.y + clearance + other.stray.at(other.ends[0].half_size.length())
+
+  // Seen from this vehicle, a corner strays as a point on that arm would, and by the middle's share
+  // once more, since the vehicle moves past it while turning.
+  @ends.all(body => other.ends.all(beside => beside.corners().all(corner => {
+    arm = corner - body.center
+    stray = @stray.at(arm.length() + @to - @from) + @stray.at_middle
+    side * body.axis.cross(arm) >= needed + stray
+  })))
+}
+
+// How far a point that moves with a vehicle can stray from the straight line between its first and
+// last places. That grows with the point's arm, which is its distance from the vehicle's middle.
+data Stray { at_middle: F64, per_meter: F64 }
+
+fn Stray.at(self, arm: F64) -> F64 { @at_middle + @per_meter * arm }
+
 // A path of length h strays by at most h² / 8 times its second derivative. With a curvature of k,
 // the body's middle adds about k to that derivative. The body turns at a rate of up to k, which
-// changes by up to 2k over one bogie spacing, and both act on the arm from the middle to a corner.
-// Those terms hold for gentle curves, so they're doubled to cover the tightest.
-fn max_stray(chain: Chain, vehicle: Vehicle, from: F64, to: F64) -> F64 {
+// changes by up to 2k over one bogie spacing, and both act on the arm. Those terms hold for gentle
+// curves, so they're doubled to cover the tightest.
+fn max_stray(chain: Chain, vehicle: Vehicle, from: F64, to: F64) -> Stray {
   spacing = F64(vehicle.bogie_spacing)
-  arm = F64(vehicle.length).hypot(F64(vehicle.width)) / 2.0
   track = chain.unevenness(from - spacing, to + spacing)
   curvature = track.max_curvature
-  second_derivative = curvature + arm * curvature * (curvature + 2.0 / spacing)
+  bend = curvature * (to - from).powi(2) / 8.0
   misses = track.kink * (to - from) + jumps(chain, vehicle, from, to).sum()
-  2.0 * (second_derivative * (to - from).powi(2) / 8.0 + misses * (1.0 + arm / spacing))
+  Stray {
+    at_middle: 2.0 * (bend + misses),
+    per_meter: 2.0 * (bend * (curvature + 2.0 / spacing) + misses / spacing),
+  }
 }
 
 // Returns the misses in position that each bogie crosses. One that's between them moves nothing.

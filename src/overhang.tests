@@ -16,7 +16,7 @@ test "on a circle, the middle cuts in and the ends swing out as the textbook say
 }
 
 test "on a straight, a vehicle sweeps just its own width" {
-  bounds = swept_bounds(Chain([Segment { start: origin, length: 500.0 }]), locomotive, 20.0, 420.0)
+  bounds = Sweep(Chain([Segment { start: origin, length: 500.0 }]), locomotive, 20.0, 420.0).bounds
   expect (bounds.center - vec2(220.0, 0.0)).length() < 1e-9
   expect (bounds.half_size - vec2(211.0, 1.5)).length() < 1e-9
 }
@@ -55,7 +55,7 @@ test "the swept bounds hold the vehicle all the way, whatever its shape and the 
   chain = winding_track(parts)
   vehicle = vehicle_of(width, bogie_spacing)
   for distance in [0.01, 0.3, 2.0, 9.0, 70.0] {
-    bounds = swept_bounds(chain, vehicle, F64(start), F64(start) + distance)
+    bounds = Sweep(chain, vehicle, F64(start), F64(start) + distance).bounds
     for step in 0..=40 {
       body = body_at(chain, vehicle, F64(start) + distance * F64(step) / 40.0)
       expect body.corners().all(corner => bounds.distance_to(corner) < 1e-5)
@@ -70,7 +70,7 @@ fn check_crossing(before: Part, after: Part, width: Short, bogie_spacing: Short)
   crossings = [-1.0, 1.0].map(direction => position_from_bogie(chain, vehicle, joint, direction))
   for place in crossings + [joint] {
     for from in [place - 0.0117, place - 0.0063, place - 0.0011, place + 0.0013] {
-      bounds = swept_bounds(chain, vehicle, from, from + 0.01)
+      bounds = Sweep(chain, vehicle, from, from + 0.01).bounds
       corners = List
         .filled_by(78, step => body_at(chain, vehicle, from + 0.01 * F64(step) / 77.0))
         .flat_map(body => copy body.corners()[..])
@@ -98,4 +98,51 @@ test "over a centimeter, the bounds hold the vehicle and little else, even as it
 test "a bogie doesn't flicker across a miss while the other is on a tight curve" {
   straight = Part { length: 1, turn: 0, is_misaligned: false }
   check_crossing(straight, Part { length: 8, turn: 2, is_misaligned: true }, 1, 8)
+}
+
+data Mover { parts: List<Part>, width: Short, bogie_spacing: Short, start: Short }
+
+// Returns the sweep, and some of the places in it. Its track is moved `north` meters.
+fn Mover.run(self, north: F64, distance: F64) -> (Sweep, List<Rectangle>) {
+  var segments = winding_track(@parts).segments
+  for edit segment in segments { segment.start.point.y += north }
+  (chain, vehicle, from) = (Chain(segments), vehicle_of(@width, @bogie_spacing), F64(@start))
+  bodies = List.filled_by(9, step => body_at(chain, vehicle, from + distance * F64(step) / 8.0))
+  (Sweep(chain, vehicle, from, from + 2.0 * distance).halves(chain, vehicle)[0], bodies)
+}
+
+test "two sweeps are never said to be further apart than any two of their places" (
+  one: Mover,
+  other: Mover,
+  apart: Short,
+) {
+  for distance in [0.0, 0.3, 2.0] {
+    (sweep, bodies) = one.run(0.0, distance)
+    for other_distance in [0.0, 0.3, 2.0] {
+      (other_sweep, others) = other.run(2.0 * F64(apart), other_distance)
+      var air = F64.infinity()
+      for corner in others.flat_map(body => copy body.corners()[..]) {
+        for body in bodies { air = min(air, body.distance_to(corner)) }
+      }
+
+      expect sweep.may_be_closer_than(air + 1e-5, other_sweep)
+    }
+  }
+}
+
+test "a corner that grazes the next road's vehicle is found, wherever that is in the two ranges" {
+  radius = each(22.0, 190.0, 2000.0)
+  [inner, outer] = [radius, radius + 9.0].map(size => {
+    start = Pose { point: vec2(0.0, -size), heading: 0.0 }
+    Chain([Segment { start, length: 130.0, curvature: 1.0 / size }])
+  }) else panic("there are two")
+
+  // The corner comes closest where it's on the same spoke as the other vehicle's middle.
+  corner = body_at(inner, locomotive, 40.0).corners()[3]
+  level = (radius + 9.0) * corner.x.atan2(-corner.y)
+  air = body_at(outer, locomotive, level).distance_to(corner)
+  (reach, other_reach) = (each(0.0, 0.1, 1.0, 5.0), each(0.0, 0.1, 1.0, 5.0))
+  passing = Sweep(inner, locomotive, 40.0 - reach, 40.0 + reach * each(0.3, 1.0))
+  parked = Sweep(outer, locomotive, level - other_reach, level + other_reach)
+  expect parked.may_be_closer_than(air + 1e-7, passing)
 }
