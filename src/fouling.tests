@@ -171,8 +171,8 @@ test "a track that crosses itself is fouled both times that it passes the crossi
 
 test "a track that comes back to itself by the shortest way is fouled at both ends" {
   // The ends are 4 m apart, and traffic runs off each of them.
-  [start, end] = car_zones("track Ring at 0 0 heading 0\ncurve left radius 22 angle 350")
-    else panic("only the ends are close")
+  ring = "siding Ring at 0 0 heading 0 locomotives 0\ncurve left radius 22 angle 350"
+  [start, end] = car_zones(ring) else panic("only the ends are close")
   expect start.foul.first == 0 and end.foul.last == 123.39
 }
 
