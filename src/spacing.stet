@@ -25,7 +25,7 @@ pub fn Spacing.is_close_by_air(self, one: Standing, other: Standing) -> Bool {
   rails = Span { start: 0, end: to_meters(@chain.length()) }
   are_on_rails = rails.covers(one.span) and rails.covers(other.span)
   if are_on_rails and rails_between(one.span, other.span) >= @reach() { return false }
-  @are_close(@cut(one, 0, one.train.vehicle_count()), @cut(other, 0, other.train.vehicle_count()))
+  @are_close(Cut(one), Cut(other))
 }
 
 // Vehicles on the rails are clear if they're this far apart by rail. All of each is within its own
@@ -36,13 +36,27 @@ fn Spacing.reach(self) -> Meters { (@longest() * 2 + @clearance) * 2 }
 
 fn Spacing.longest(self) -> Meters { max(@vehicles.car.length, @vehicles.locomotive.length) }
 
-// Some of a train's vehicles, coupled together.
-data Cut { standing: read Standing, first: Int, count: Int, span: Span }
+// Some of a train's vehicles, coupled together, with any locomotives first.
+data Cut { locomotives: Int, count: Int, span: Span }
 
-fn Spacing.cut(self, standing: Standing, first: Int, count: Int) -> Cut {
-  (_, front) = standing.train.vehicle(first, standing.span.start, @vehicles)
-  (_, rear) = standing.train.vehicle(first + count - 1, standing.span.start, @vehicles)
-  Cut { standing, first, count, span: Span { start: front.start, end: rear.end } }
+fn Cut.new(whole: Standing) -> Cut {
+  Cut { locomotives: whole.train.locomotives, count: whole.train.vehicle_count(), span: whole.span }
+}
+
+fn Spacing.halves(self, whole: Cut) -> (Cut, Cut) {
+  count = whole.count / 2
+  locomotives = min(count, whole.locomotives)
+  coupling = whole.span.start
+    + @vehicles.locomotive.length * locomotives
+    + @vehicles.car.length * (count - locomotives)
+  front = Cut { locomotives, count, span: Span { ..whole.span, end: coupling } }
+  rear = Cut {
+    locomotives: whole.locomotives - locomotives,
+    count: whole.count - count,
+    span: Span { ..whole.span, start: coupling },
+  }
+
+  (front, rear)
 }
 
 fn Cut.middle(self) -> F64 { F64(@span.start + @span.end) / 2.0 }
@@ -55,15 +69,14 @@ fn Spacing.are_close(self, one: Cut, other: Cut) -> Bool {
   lengths = F64(one.span.length() + other.span.length())
   if apart >= lengths / 2.0 + F64(@longest() + @clearance) { return false }
   if one.count == 1 {
-    return @first_body(one).is_closer_than(F64(@clearance) - rounding_allowance, @first_body(other))
+    return @body(one).is_closer_than(F64(@clearance) - rounding_allowance, @body(other))
   }
 
-  half = one.count / 2
-  @are_close(@cut(one.standing, one.first, half), other)
-    or @are_close(@cut(one.standing, one.first + half, one.count - half), other)
+  (front, rear) = @halves(one)
+  @are_close(front, other) or @are_close(rear, other)
 }
 
-fn Spacing.first_body(self, cut: Cut) -> Rectangle {
-  (vehicle, span) = cut.standing.train.vehicle(cut.first, cut.standing.span.start, @vehicles)
-  overhang.body_at(@chain, vehicle, F64(span.start + span.end) / 2.0)
+fn Spacing.body(self, single: Cut) -> Rectangle {
+  vehicle = if single.locomotives > 0 { @vehicles.locomotive } else { @vehicles.car }
+  overhang.body_at(@chain, vehicle, single.middle())
 }
