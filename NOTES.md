@@ -80,10 +80,10 @@
 
 ## Sharing a siding
 - A siding takes any number of trains if each has an `at`. Their names don't have to differ.
-- A train between the limits is too close to another if there's less than the clearance between them,
-  along the rails or between any two of their vehicles. So on a curve, where the inner corners come
-  together, they need a little more than the clearance along the rails. Vehicles beyond an end of
-  the siding count too, even those that aren't drawn.
+- A train between the limits is too close to another if there's less than the clearance between
+  them, along the rails or between any two of their vehicles. So on a curve, where the inner corners
+  come together, they need a little more than the clearance along the rails. Vehicles beyond an end
+  of the siding count too, even those that aren't drawn.
 - A train that's too close doesn't name what it blocks, or count against the amount to spare.
 - The verdict names one other train: the first listed that's too close along the rails, or else the
   first whose vehicles are.

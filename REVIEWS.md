@@ -1,5 +1,7 @@
 # Reviews
 
+Each review describes the commit that it names. The two bugs below have since been fixed.
+
 ## 2027-01-08, at 4ca1670
 
 One small bug, which errs on the safe side. No panic, no lost file and no unsafe verdict was found.

@@ -33,7 +33,8 @@ concentric 86 2000 2003.907 | expect_cars 'two long curves' '270 270'
 concentric 180 $(seq 190 4 234) | expect_cars 'twelve half circles' '0 0 0 0 0 0 0 0 0 60 61 62'
 
 # Prints two roads, each of 50 curves of about 20 m. It takes the first one's radius, the spacing
-# and the shape. A broken road has a tiny straight after each curve, and a winding one changes sides.
+# and the shape. A broken road has a tiny straight after each curve, and a winding one changes
+# sides.
 side_by_side() {
   awk -v radius="$1" -v spacing="$2" -v shape="$3" 'BEGIN {
     for (road = 0; road < 2; road++) {
