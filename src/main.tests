@@ -914,3 +914,241 @@ test "a loop that closes only within the tolerance keeps its last car" with scen
     """
   expect_outcome(yard, CommandResult { stdout })
 }
+
+test "a balloon loop is closed on its own switch, and keeps clear of itself" with scenarios {
+  yard = """
+    yard Mine balloon
+    siding Balloon at 665000 7750000 heading 35 locomotives 3
+      straight 200
+      switch B facing left radius 300 angle 30
+      straight 1039.23
+      curve left radius 300 angle 210
+      straight adjustable
+      join B
+    train Ore on Balloon locomotives 3 cars 240
+    """
+  stdout = """
+    Mine balloon
+
+    Track         Rails  Adjustable straight  End
+    Balloon  3695.867 m           1039.230 m  closed
+
+    Siding     Stopping limits    Usable  Capacity
+    Balloon  248.6 to 3647.4 m  3398.8 m  305 cars + 3 locomotives
+
+    Train  Siding   Consist                           Stands at  Verdict
+    Ore    Balloon  240 cars + 3 locomotives  963.6 to 3647.4 m  fits, with 715 m to spare
+
+    """
+  with_tool(() => {
+    expect run_command("-", input: "{iron_ore}\n{yard}") == CommandResult { stdout }
+  })
+}
+
+test "a loop that misses sideways has a gap, and still holds its train" with scenarios {
+  yard = """
+    track Main at 0 0 heading 0
+      straight 50
+      switch W facing left radius 210 angle 10
+      straight 400
+      switch E trailing left radius 210 angle 10
+      straight 50
+    siding Loop from W locomotives 2
+      curve right radius 210 angle 10
+      straight adjustable
+      curve right radius 260 angle 10
+      join E
+    train Ore on Loop locomotives 2 cars 20
+    """
+  stdout = """
+    Yard
+
+    Track                Rails  Adjustable straight  End
+    Main             573.490 m                    -  open
+    Loop             437.626 m            318.944 m  GAP 0.76 m
+    the branch of E   36.652 m                    -  open
+
+    Siding  Stopping limits   Usable  Capacity
+    Loop    40.7 to 418.4 m  377.7 m  30 cars + 2 locomotives
+
+    Train  Siding  Consist                         Stands at  Verdict
+    Ore    Loop    20 cars + 2 locomotives  155.2 to 418.4 m  fits, with 114.5 m to spare
+
+    Loop misses switch E: it ends 0.132 m too far, 0.748 m to the right.
+
+    """
+  expect_outcome(yard, CommandResult { exit_code: 1, stdout })
+}
+
+test "a siding is left with no room by the least amount" with scenarios {
+  yard = """
+    track Main at 0 0 heading 0
+      straight 100
+    siding Beside at 0 3.899 heading 0 locomotives 1
+      straight 100
+    siding Exact at 0 -3.9 heading 0 locomotives 1
+      straight 100
+    siding Tiny at 0 50 heading 0 locomotives 0
+      straight 20.8
+    siding Short at 0 100 heading 0 locomotives 2
+      straight 55.1
+    allow Beside to block Main
+    train Works on Beside locomotives 1 cars 2
+    train Lost on Tiny locomotives 0 cars 1
+    train Pair on Short locomotives 2 cars 0
+    """
+  stdout = """
+    Yard
+
+    Track       Rails  Adjustable straight  End
+    Main    100.000 m                    -  open
+    Beside  100.000 m                    -  open
+    Exact   100.000 m                    -  open
+    Tiny     20.800 m                    -  open
+    Short    55.100 m                    -  open
+
+    Siding  Stopping limits  Usable  Capacity
+    Beside        5 to 95 m    90 m  6 cars + 1 locomotive
+    Exact         5 to 95 m    90 m  6 cars + 1 locomotive
+    Tiny               none       -  0 cars (nowhere to stand clear)
+    Short       5 to 50.1 m  45.1 m  0 cars (no room for 2 locomotives)
+
+    Siding  Blocking nothing  Usable  Capacity
+    Beside              none       -  0 cars (nowhere to stand clear)
+
+    Train  Siding  Consist                     Stands at  Verdict
+    Works  Beside  2 cars + 1 locomotive    50.6 to 95 m  fits, with 45.6 m to spare; blocks Main
+    Lost   Tiny    1 car                     0 to 10.9 m  DOES NOT FIT: nowhere to stand clear
+    Pair   Short   0 cars + 2 locomotives  4.9 to 50.1 m  DOES NOT FIT: 0.1 m too long
+
+    """
+  expect_outcome(yard, CommandResult { exit_code: 1, stdout })
+}
+
+test "trains that have the clearance along the rails can be too close on a curve" with scenarios {
+  yard = """
+    siding Bend at 0 0 heading 0 locomotives 1
+      curve left radius 150 angle 170
+      buffer
+    train A on Bend locomotives 2 cars 3 at 10
+    train B on Bend locomotives 3 cars 2 at 88.55
+    train C on Bend locomotives 1 cars 4 at 250
+    train D on Bend locomotives 2 cars 1 at 317.1
+    """
+  stdout = """
+    Yard
+
+    Track      Rails  Adjustable straight  End
+    Bend   445.059 m                    -  buffer stop
+
+    Siding  Stopping limits  Usable  Capacity
+    Bend         5 to 440 m   435 m  37 cars + 1 locomotive
+
+    Train  Siding  Consist                         Stands at  Verdict
+    A      Bend    3 cars + 2 locomotives       10 to 87.9 m  DOES NOT FIT: too close to B
+    B      Bend    2 cars + 3 locomotives  88.55 to 178.15 m  DOES NOT FIT: too close to A
+    C      Bend    4 cars + 1 locomotive      250 to 316.2 m  fits, with 312.7 m to spare
+    D      Bend    1 car + 2 locomotives    317.1 to 373.2 m  fits, with 312.7 m to spare
+
+    """
+  expect_outcome(yard, CommandResult { exit_code: 1, stdout })
+}
+
+test "a train that hangs over an end is too close to one that it lies across" with scenarios {
+  yard = """
+    siding Hook at 0 0 heading 0 locomotives 0
+      straight 300
+      curve left radius 100 angle 270
+      straight 80
+      buffer
+    train Away on Hook locomotives 1 cars 4 at 20
+    train Under on Hook locomotives 1 cars 4 at 160
+    train Over on Hook locomotives 1 cars 6 at 800
+    """
+  stdout = """
+    Yard
+
+    Track      Rails  Adjustable straight  End
+    Hook   851.239 m                    -  buffer stop
+
+    Siding  Stopping limits   Usable  Capacity
+    Hook       5 to 846.2 m  841.2 m  77 cars
+
+    Train  Siding  Consist                     Stands at  Verdict
+    Away   Hook    4 cars + 1 locomotive    20 to 86.2 m  fits, with 775 m to spare
+    Under  Hook    4 cars + 1 locomotive  160 to 226.2 m  DOES NOT FIT: too close to Over
+    Over   Hook    6 cars + 1 locomotive    800 to 888 m  DOES NOT FIT: 41.8 m past a limit
+
+    """
+  expect_outcome(yard, CommandResult { exit_code: 1, stdout })
+}
+
+test "a train on a siding's shorter clear stretch is past a limit" with scenarios {
+  yard = """
+    track Across at 120 -50 heading 90
+      straight 100
+    siding Long at 0 0 heading 0 locomotives 1
+      straight 400
+      buffer
+    train Cut on Long locomotives 0 cars 5 at 20
+    """
+  stdout = """
+    Yard
+
+    Track       Rails  Adjustable straight  End
+    Across  100.000 m                    -  open
+    Long    400.000 m                    -  buffer stop
+
+    Siding  Stopping limits   Usable  Capacity
+    Long     122.3 to 395 m  272.7 m  22 cars + 1 locomotive
+
+    Train  Siding  Consist     Stands at  Verdict
+    Cut    Long    5 cars   20 to 74.5 m  DOES NOT FIT: 102.3 m past a limit
+
+    """
+  expect_outcome(yard, CommandResult { exit_code: 1, stdout })
+}
+
+test "where only a locomotive would foul, cars block if they take up the length of one"
+    with scenarios {
+  yard = """
+    track Inner at 0 -100 heading 0
+      curve left radius 100 angle 90
+    siding Outer at 0 -104.27 heading 0 locomotives 0
+      curve left radius 104.27 angle 60
+      buffer
+    allow Outer to block Inner
+    train Cut on Outer locomotives 0 cars 2 at 5
+    train Rake on Outer locomotives 0 cars 3 at 50
+    """
+  stdout = """
+    Yard
+
+    Track      Rails  Adjustable straight  End
+    Inner  157.080 m                    -  open
+    Outer  109.191 m                    -  buffer stop
+
+    Siding  Stopping limits  Usable  Capacity
+    Outer      5 to 104.1 m  99.1 m  9 cars
+
+    Siding  Blocking nothing  Usable  Capacity
+    Outer        5 to 27.5 m  22.5 m  2 cars
+    Outer    86.6 to 104.1 m  17.5 m  1 car
+
+    Train  Siding  Consist     Stands at  Verdict
+    Cut    Outer   2 cars    5 to 26.8 m  fits, with 44.6 m to spare
+    Rake   Outer   3 cars   50 to 82.7 m  fits, with 44.6 m to spare; blocks Inner
+
+    """
+  expect_outcome(yard, CommandResult { stdout })
+}
+
+test "a clearance of 0 is refused" with scenarios {
+  file = """
+    {iron_ore.replace("clearance 0.6", "clearance 0")}
+    siding Road at 0 0 heading 0 locomotives 0
+      straight 100
+    """
+  message = "a.yard:1: expected meters from 0.001 to 10, with at most 3 decimals, but found '0'"
+  expect_file_outcome(file, refusal(message))
+}
