@@ -1,10 +1,11 @@
 // Works out all that the report and the plan show.
 import ./blocking { Blockable, BlockingPart }
 import ./fleet { Count, Fleet, coupled_length }
-import ./fouling { Conflict, Traffic, Zone }
+import ./fouling { Traffic, Zone }
 import ./geometry { Chain }
-import ./layout { Layout, Line, Terminus }
+import ./layout { Layout, Line }
 import ./limits { Foul }
+import ./room { Reasons, Room }
 import ./routes { Network }
 import ./spacing { Spacing }
 import ./trains { Standing, Train }
@@ -18,22 +19,14 @@ pub data Siding {
   locomotives: Count,
   clear_stretches: List<Span>,  // those that block nothing, and don't begin inside a foul
   limits: Span?,                // none if there's nowhere for a car to stand
+  reasons: Reasons?,            // none if there are no limits
   capacity: Int?,               // none if there's no room for the locomotives
   standings: List<Standing>,    // in the order that the trains are listed
 
   // Both of these are empty unless the siding has an allow line.
   may_block: List<Blockable>,
   blocking_nothing: List<Stretch>,
-
-  // What would happen just beyond each limit. It's none where the end of the room sets the limit.
-  before_start: Conflict?,
-  after_end: Conflict?,
-  room: Room,
 }
-
-// Where a train could stand if nothing fouled, and what keeps it from going further each way.
-pub data Room { span: Span, start: Bound, end: Bound }
-pub type Bound = end_of_rails | toe
 
 // The capacity is none if there's no room for the siding's locomotives.
 pub data Stretch { span: Span, capacity: Int? }
@@ -193,7 +186,7 @@ pub fn Survey.new(take yard: Yard) -> Survey {
     }
 
     if line.role is :siding(locomotives) {
-      room = standing_room(laid, network, index, yard.end_margin)
+      room = Room(yard, laid, network, index)
       allowed = allowed_lines(yard, laid, line.name)
       sidings.push(survey_siding(yard, laid, traffic, index, room, locomotives, allowed))
     }
@@ -248,32 +241,6 @@ fn survey_siding(
   listed = yard.trains_on(laid.lines[line].name)
   chain = laid.lines[line].chain
   Siding(line, chain, room, zones, allowed, vehicles, yard.clearance, locomotives, listed)
-}
-
-// A train stops short of where the rails end, on its own line or beyond a switch.
-fn standing_room(laid: Layout, network: Network, index: Size, end_margin: Meters) -> Room {
-  line = laid.lines[index]
-
-  // This looks past the margin, to tell rails that end just there from rails that go on.
-  (before, after) = network.rails_beyond(laid, index, F64(end_margin) + 1.0)
-  span = Span {
-    start: setback(line.start, before, end_margin),
-    end: line.length() - setback(line.end, after, end_margin),
-  }
-
-  Room {
-    span,
-    start: bound(line.start, before, end_margin),
-    end: bound(line.end, after, end_margin),
-  }
-}
-
-fn bound(end: Terminus, rails_beyond: F64, end_margin: Meters) -> Bound {
-  if end is :switch(_) and to_meters(rails_beyond) > end_margin { :toe } else { :end_of_rails }
-}
-
-fn setback(end: Terminus, rails_beyond: F64, end_margin: Meters) -> Meters {
-  if end is :switch(_) { max(end_margin - to_meters(rails_beyond), 0) } else { end_margin }
 }
 
 fn Siding.new(
@@ -339,6 +306,7 @@ fn Siding.new(
     locomotives,
     clear_stretches: clear,
     limits: found,
+    reasons: found.map(span => room.reasons_for(span, zones, chain)),
     capacity: if found is some(span) {
       vehicles.capacity(span.length(), locomotives)
     } else {
@@ -350,9 +318,6 @@ fn Siding.new(
       span,
       capacity: vehicles.capacity(span.length(), locomotives),
     }),
-    before_start: conflict_before(found, zones, chain),
-    after_end: conflict_after(found, zones, chain),
-    room,
   }
 }
 
@@ -366,24 +331,6 @@ fn fouls_of(zones: [Zone], allowed: Size?) -> List<Foul> {
   }
 
   zones.filter(zone => zone.allowed == allowed).map(zone => zone.foul)
-}
-
-fn conflict_before(found: Span?, zones: [Zone], chain: Chain) -> Conflict? {
-  span = try found
-  zone =
-    try zones.first_where(zone => zone.allowed is none and span.start == zone.foul.limit_after())
-  zone.conflict_at(chain, zone.foul.last)
-}
-
-// A stretch that's too short for a vehicle may begin inside that vehicle's foul.
-fn conflict_after(found: Span?, zones: [Zone], chain: Chain) -> Conflict? {
-  span = try found
-  zone = try zones.first_where(
-    zone => zone.allowed is none
-      and zone.foul.last >= span.start
-      and span.end == zone.foul.limit_before(span.start)
-  )
-  zone.conflict_at(chain, max(zone.foul.first, span.start))
 }
 
 // Whether the planner has something to put right.

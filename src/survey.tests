@@ -1,6 +1,12 @@
+import ./room { Reason }
 import ./samples { passing_loop, with_spur, yard_of }
 
 fn only_siding(tracks: Str) -> Siding { Survey(yard_of(tracks)).sidings[0] }
+
+fn line_to_clear(reason: Reason?) -> Size? {
+  some(:foul(conflict)) = reason else return none
+  conflict.line
+}
 
 fn spur(length: Int) -> Text {
   """
@@ -19,7 +25,7 @@ test "a straight spur's limits are as worked out by hand" {
   siding = only_siding(spur(300))
   expect siding.limits == Span { start: 47.9, end: 305.7 }
   expect siding.capacity == 19
-  expect siding.before_start?.line == 0 and siding.after_end is none
+  expect line_to_clear(siding.reasons?.start) == 0 and siding.reasons?.end == :end_of_rails
 }
 
 test "a short spur has no room for its locomotives, and a shorter one has no limits" {
@@ -66,7 +72,7 @@ test "a stretch between two crossings counts if it holds a car, though it holds 
       straight 40
     """)
   expect siding.limits == Span { start: 12.2, end } and siding.capacity == 1
-  expect siding.before_start?.line == 0 and siding.after_end?.line == 1
+  expect line_to_clear(siding.reasons?.start) == 0 and line_to_clear(siding.reasons?.end) == 1
 }
 
 test "track that's clear for a car, but where a locomotive fouls, isn't a stretch of its own" {
@@ -113,7 +119,7 @@ test "a branch that an allowed track fails to reach still sets the limits" {
   broken = passing_loop.replace("adjustable", "330").replace("track Main", "siding Main")
   tracks = broken.replace("heading 0", "heading 0 locomotives 0")
   siding = only_siding("{tracks}\nallow Main to block Loop")
-  expect siding.limits?.start == 3 and siding.after_end?.line == 2
+  expect siding.limits?.start == 3 and line_to_clear(siding.reasons?.end) == 2
 }
 
 test "a train that fits names what it blocks, which isn't a fault, and one that doesn't names nothing" {

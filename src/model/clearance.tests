@@ -296,14 +296,15 @@ test "a stretch of about one vehicle's length is safe, and is found in full" {
 // fouls the track that's named.
 pub fn Model.check_reasons(self, siding: Siding) {
   limits = siding.limits else return
+  reasons = siding.reasons else panic("limits have reasons")
   room = @room(siding.line)
   needed = F64(@yard.clearance) + 0.015
   for (limit, inward, reason, furthest) in [
-    (limits.start, 1.0, siding.before_start, room.start),
-    (limits.end, -1.0, siding.after_end, room.end),
+    (limits.start, 1.0, reasons.start, room.start),
+    (limits.end, -1.0, reasons.end, room.end),
   ] {
-    expect reason is not none or limit == furthest
-    conflict = reason else continue
+    expect reason is :foul(_) or limit == furthest
+    :foul(conflict) = reason else continue
     center = Spot { x: conflict.parked.center.x, y: conflict.parked.center.y }
     named = @with_traffic_on(road => road == conflict.line)
     expect conflict.parked.is_closer_than(needed, conflict.passing)

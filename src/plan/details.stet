@@ -5,12 +5,12 @@ import unicode
 import vectors { vec2 }
 import unicode/wrapping
 import ../blocking { BlockingPart }
-import ../fouling { Conflict }
 import ../geometry { Point, Pose }
-import ../layout { Gap, Line }
+import ../layout { Gap, Layout, Line }
 import ../rectangle { Rectangle }
 import ../report
-import ../survey { Bound, Siding, Survey }
+import ../room { Reason }
+import ../survey { Siding, Survey }
 import ../trains { Standing }
 import ../units { Meters, Span, figure }
 import ./scene { Scene, clear_parts }
@@ -45,15 +45,15 @@ pub fn of_siding(survey: Survey, scene: Scene, siding: Siding) -> Band {
   var parts = heading("{line.name}: {report.describe_capacity(siding)}", "", note)
   diagram = strip_diagram(survey, siding)
   parts.extend(diagram.parts)
-  if siding.limits is some(limits) {
-    for (corner, limit, conflict, bound, facing) in [
-      (first_window, limits.start, siding.before_start, siding.room.start, 0.0),
-      (second_window, limits.end, siding.after_end, siding.room.end, pi),
+  if siding.limits is some(limits) and siding.reasons is some(reasons) {
+    for (corner, limit, reason, facing) in [
+      (first_window, limits.start, reasons.start, 0.0),
+      (second_window, limits.end, reasons.end, pi),
     ] {
       window = Window { scene, corner, focus: line.chain.pose_at(F64(limit)), scale: limit_scale }
-      caption = "Limit at {figure(limit)} m, {reason(survey, conflict, bound)}"
+      caption = "Limit at {figure(limit)} m, {describe_reason(reason, survey.layout)}"
       vehicles = scene.vehicles(shape => window.may_show(shape))
-      parts.push(window.draw("<use href='#tracks'/>{vehicles}{outlines(scene, conflict)}", caption))
+      parts.push(window.draw("<use href='#tracks'/>{vehicles}{outlines(scene, reason)}", caption))
       parts.push(limit_marker(window.middle(), facing))
     }
   }
@@ -61,17 +61,17 @@ pub fn of_siding(survey: Survey, scene: Scene, siding: Siding) -> Band {
   Band { height: diagram.height, parts }
 }
 
-fn reason(survey: Survey, conflict: Conflict?, bound: Bound) -> Text {
-  if conflict is some(found) { return "to clear {survey.layout.lines[found.line].name}" }
-
-  // A yard with no allow line has to keep the plan that it had before there were any.
-  if bound is :toe and not survey.yard.permits.is_empty() { return "for the toe of its switch" }
-  "for the end of the rails"
+fn describe_reason(reason: Reason, layout: Layout) -> Text {
+  match reason {
+    :foul(conflict) => "to clear {layout.lines[conflict.line].name}"
+    :toe => "for the toe of its switch"
+    :end_of_rails => "for the end of the rails"
+  }
 }
 
-fn outlines(scene: Scene, conflict: Conflict?) -> List<Html> {
-  found = conflict else return []
-  [scene.outline(found.parked, "ghost"), scene.outline(found.passing, "ghost")]
+fn outlines(scene: Scene, reason: Reason) -> List<Html> {
+  :foul(conflict) = reason else return []
+  [scene.outline(conflict.parked, "ghost"), scene.outline(conflict.passing, "ghost")]
 }
 
 pub fn of_gap(scene: Scene, line: Line, gap: Gap) -> Band {
