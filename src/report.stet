@@ -47,8 +47,11 @@ fn blocking_table(survey: Survey) -> Text {
   var rows: List<List<Text>> = [["Siding", "Blocking nothing", "Usable", "Capacity"]]
   for siding in survey.sidings {
     if siding.may_block.is_empty() { continue }
-    if siding.blocking_nothing.is_empty() { rows.push(stretch_row(survey, siding, none, none)) }
-    for stretch in siding.blocking_nothing {
+    if siding.clear.blocking_nothing.is_empty() {
+      rows.push(stretch_row(survey, siding, none, none))
+    }
+
+    for stretch in siding.clear.blocking_nothing {
       rows.push(stretch_row(survey, siding, stretch.span, stretch.capacity))
     }
   }

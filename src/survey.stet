@@ -1,5 +1,6 @@
 // Works out all that the report and the plan show.
 import ./blocking { Blockable, BlockingPart }
+import ./clear_track { ClearTrack }
 import ./fleet { Count, Fleet, coupled_length }
 import ./fouling { Traffic, Zone }
 import ./geometry { Chain }
@@ -17,24 +18,18 @@ pub data Survey { yard: Yard, layout: Layout, sidings: List<Siding> }
 pub data Siding {
   line: Size,
   locomotives: Count,
-  clear_stretches: List<Span>,  // those that block nothing, and don't begin inside a foul
-  limits: Span?,                // none if there's nowhere for a car to stand
-  reasons: Reasons?,            // none if there are no limits
-  capacity: Int?,               // none if there's no room for the locomotives
-  standings: List<Standing>,    // in the order that the trains are listed
-
-  // Both of these are empty unless the siding has an allow line.
-  may_block: List<Blockable>,
-  blocking_nothing: List<Stretch>,
+  limits: Span?,               // none if there's nowhere for a car to stand
+  reasons: Reasons?,           // none if there are no limits
+  capacity: Int?,              // none if there's no room for the locomotives
+  standings: List<Standing>,   // in the order that the trains are listed
+  may_block: List<Blockable>,  // one for each of its allow lines
+  clear: ClearTrack,
 }
-
-// The capacity is none if there's no room for the siding's locomotives.
-pub data Stretch { span: Span, capacity: Int? }
 
 pub fn Siding.blocking_parts(self) -> List<BlockingPart> {
   span = @limits else return []
   if @may_block.is_empty() { return [] }
-  blocking.parts_outside(span, @blocking_nothing.map(stretch => stretch.span), @may_block)
+  blocking.parts_outside(span, @clear.blocking_nothing.map(stretch => stretch.span), @may_block)
 }
 
 // Whether the capacity is the most whole cars that fit, with the locomotives, between the very
@@ -282,7 +277,7 @@ fn Siding.new(
   })
 
   // A stretch that's said to block nothing is between the limits, and clear of every foul.
-  claim every stretch in result.blocking_nothing {
+  claim every stretch in result.clear.blocking_nothing {
     result.limits is some(span)
       and span.covers(stretch.span)
       and limits.is_clear(stretch.span, room.span, zones.map(zone => zone.foul))
@@ -290,21 +285,11 @@ fn Siding.new(
   }
 
   fouls = zones.map(zone => zone.foul)
-  clear = limits.clear_stretches(room.span, fouls, vehicles.car.length)
-    .filter(span => not fouls.any(foul => foul.includes(span.start)))
   found = limits.stopping_limits(room.span, fouls_of(zones, none), vehicles.car.length)
   tracks = allowed.map(other => Blockable { line: other, fouls: fouls_of(zones, other) })
-  var unblocking = List<Span>()
-  if not allowed.is_empty()
-      and found is some(span)
-      and limits.stopping_limits(room.span, fouls, vehicles.car.length) is some(without_allow) {
-    unblocking = blocking.stretches_between(span, clear + [without_allow])
-  }
-
   Siding {
     line,
     locomotives,
-    clear_stretches: clear,
     limits: found,
     reasons: found.map(span => room.reasons_for(span, zones, chain)),
     capacity: if found is some(span) {
@@ -314,10 +299,9 @@ fn Siding.new(
     },
     standings: trains.stand_all(listed, found, tracks, Spacing { chain, vehicles, clearance }),
     may_block: tracks,
-    blocking_nothing: unblocking.map(span => Stretch {
-      span,
-      capacity: vehicles.capacity(span.length(), locomotives),
-    }),
+    clear: found.map(
+      span => ClearTrack(span, room.span, fouls, not allowed.is_empty(), vehicles, locomotives)
+    ) else ClearTrack {},
   }
 }
 

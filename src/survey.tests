@@ -57,7 +57,7 @@ test "no train stands across a switch in the middle of its siding" {
 
   // A locomotive with one bogie on the toe reaches back 18 m, and needs the clearance beyond that.
   expect siding.limits == Span { start: 3, end: 281.4 }
-  expect siding.clear_stretches.size == 2
+  expect siding.clear.uncounted.size == 1
 }
 
 test "a stretch between two crossings counts if it holds a car, though it holds no locomotive" {
@@ -79,7 +79,7 @@ test "track that's clear for a car, but where a locomotive fouls, isn't a stretc
   var yard = yard_of(spur(300))
   yard.fleet.locomotive.width = 4
   siding = Survey(yard).sidings[0]
-  expect siding.limits is some(span) and span.start > 55 and siding.clear_stretches == [span]
+  expect siding.limits is some(span) and span.start > 55 and siding.clear == ClearTrack {}
 }
 
 test "a stretch that only just holds a locomotive keeps all of its length" {

@@ -244,7 +244,7 @@ pub fn Model.check(self, siding: Siding) {
   clearance = F64(@yard.clearance)
 
   // The model is good to about 2 mm, and the program rounds to the nearest.
-  for span in siding.clear_stretches {
+  for span in siding.clear.uncounted {
     expect room.covers(span) and @is_clear(road, span, clearance - 0.003)
   }
 

@@ -2,7 +2,6 @@
 import random
 import ../blocking { BlockingPart }
 import ../permits { Permits }
-import ../plan/scene { clear_parts }
 import ../survey { Siding, Survey }
 import ../trains { Standing, Train }
 import ../units { Meters, Span }
@@ -108,8 +107,10 @@ test "what blocks nothing is what's drawn without the allow lines, and other sid
   for index, siding in Survey(yard).sidings {
     if siding.may_block.is_empty() { expect siding == before[index] }
     limits = siding.limits else continue
-    listed = siding.blocking_nothing.map(stretch => stretch.span)
-    drawn = clear_parts(before[index]).map(((span, _)) => span).filter(span => limits.covers(span))
+    listed = siding.clear.blocking_nothing.map(stretch => stretch.span)
+    var drawn = copy before[index].clear.uncounted
+    if before[index].limits is some(usable) { drawn.push(usable) }
+    drawn.retain(span => limits.covers(span))
     expect drawn.all(span => siding.may_block.is_empty() or listed.any(other => other.covers(span)))
     expect listed.all(span => drawn.has(span))
   }
@@ -144,7 +145,7 @@ test "the rest of the track between the limits is in parts that name what's bloc
     var at = limits.start
     while at < limits.end {
       step = Span { start: at, end: at + 0.1 }
-      is_free = siding.blocking_nothing.any(stretch => stretch.span.covers(step))
+      is_free = siding.clear.blocking_nothing.any(stretch => stretch.span.covers(step))
       expect parts.count(part => part.span.covers(step)) == if is_free { 0 } else { 1 }
       at = step.end
     }

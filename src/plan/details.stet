@@ -13,7 +13,7 @@ import ../room { Reason }
 import ../survey { Siding, Survey }
 import ../trains { Standing }
 import ../units { Meters, Span, figure }
-import ./scene { Scene, clear_parts }
+import ./scene { Scene }
 import ./shapes { Band, box, gap_marker, label, limit_marker, margin, px, rule, sheet_width }
 
 const band_height = 176.0
@@ -139,7 +139,8 @@ fn strip_diagram(survey: Survey, siding: Siding) -> Band {
 
   strip = Strip { shown }
   var parts: List<Html> = [strip.stroke(rails, "no-standing")]
-  for (span, class) in clear_parts(siding) { parts.push(strip.stroke(span, class)) }
+  for span in siding.clear.uncounted { parts.push(strip.stroke(span, "uncounted")) }
+  if siding.limits is some(span) { parts.push(strip.stroke(span, "usable")) }
   locomotive_length = survey.yard.fleet.locomotive.length
   is_shared = siding.standings.size > 1
   var y = if is_shared { verdict_y + row_height } else { verdict_y }

@@ -92,9 +92,10 @@ pub fn Scene.definitions(self, survey: Survey) -> Html {
   for siding in survey.sidings {
     chain = survey.layout.lines[siding.line].chain
     beds.push(@stroke(chain.segments, "no-standing"))
-    for (span, class) in clear_parts(siding) {
-      beds.push(@stroke(chain.part(F64(span.start), F64(span.end)), class))
-    }
+    for span in siding.clear.uncounted { beds.push(@stroke_part(chain, span, "uncounted")) }
+
+    // An uncounted stretch can overlap the usable track, so this goes on top.
+    if siding.limits is some(limits) { beds.push(@stroke_part(chain, limits, "usable")) }
   }
 
   for line in survey.layout.lines {
@@ -109,9 +110,7 @@ pub fn Scene.definitions(self, survey: Survey) -> Html {
   // These come last, since they lie over the very tracks that they block.
   for siding in survey.sidings {
     chain = survey.layout.lines[siding.line].chain
-    for part in siding.blocking_parts() {
-      beds.push(@stroke(chain.part(F64(part.span.start), F64(part.span.end)), "blocking"))
-    }
+    for part in siding.blocking_parts() { beds.push(@stroke_part(chain, part.span, "blocking")) }
   }
 
   """
@@ -122,12 +121,8 @@ pub fn Scene.definitions(self, survey: Survey) -> Html {
     """
 }
 
-// Returns the clear parts of a siding with their classes, in the order to paint them. Stretches can
-// overlap, so the usable one comes last.
-pub fn clear_parts(siding: Siding) -> List<(Span, Text)> {
-  limits = siding.limits else return []
-  others = siding.clear_stretches.filter(span => not limits.covers(span))
-  others.map(span => (span, Text("uncounted"))) + [(limits, Text("usable"))]
+fn Scene.stroke_part(self, chain: Chain, span: Span, class: Str) -> Html {
+  @stroke(chain.part(F64(span.start), F64(span.end)), class)
 }
 
 fn Scene.buffer_stop(self, end: Pose) -> Html {
