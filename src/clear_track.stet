@@ -1,8 +1,8 @@
-// Finds the stretches of a siding where a train would foul no track, not even one that it may
-// block.
+// Finds the stretches of a siding where a train fouls no track, not even one that it may block.
 import ./blocking
-import ./fleet { Count, Fleet }
-import ./limits { Foul, clear_stretches, stopping_limits }
+import ./fleet { Count }
+import ./limits { clear_stretches, stopping_limits }
+import ./site { Site }
 import ./units { Span }
 
 // The clear stretches, by where they lie. None is in both lists.
@@ -18,25 +18,20 @@ pub data ClearTrack {
 // The capacity is none if there's no room for the siding's locomotives.
 pub data Stretch { span: Span, capacity: Int? }
 
-// `usable` is the track between the limits, and `fouls` are those of every track.
-pub fn ClearTrack.new(
-  usable: Span,
-  room: Span,
-  fouls: [Foul],
-  may_block: Bool,
-  vehicles: Fleet,
-  locomotives: Count,
-) -> ClearTrack {
+pub fn ClearTrack.new(site: Site, limits: Span?, locomotives: Count) -> ClearTrack {
+  usable = limits else return ClearTrack {}
+  (room, fouls, shortest) = (site.room.span, site.all_fouls(), site.vehicles.car.length)
+
   // A stretch that begins inside a foul is only clear by being too short for that vehicle.
-  clear = clear_stretches(room, fouls, vehicles.car.length)
+  clear = clear_stretches(room, fouls, shortest)
     .filter(span => not fouls.any(foul => foul.includes(span.start)))
   uncounted = clear.filter(span => not usable.covers(span))
-  if not may_block { return ClearTrack { uncounted } }
+  if site.may_block.is_empty() { return ClearTrack { uncounted } }
 
   // The longest stretch is listed even if it begins inside a foul, since it's the one that would be
   // usable without the siding's allow lines.
-  longest = stopping_limits(room, fouls, vehicles.car.length) else return ClearTrack { uncounted }
+  longest = stopping_limits(room, fouls, shortest) else return ClearTrack { uncounted }
   blocking_nothing = blocking.stretches_between(usable, clear + [longest])
-    .map(span => Stretch { span, capacity: vehicles.capacity(span.length(), locomotives) })
+    .map(span => Stretch { span, capacity: site.vehicles.capacity(span.length(), locomotives) })
   ClearTrack { uncounted, blocking_nothing }
 }

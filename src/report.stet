@@ -1,7 +1,8 @@
 // Puts the results into words.
 import unicode
 import ./layout { Gap, Layout, Line }
-import ./survey { Siding, Survey }
+import ./siding { Siding }
+import ./survey { Survey }
 import ./trains { Standing }
 import ./units { Span, figure, to_meters }
 

@@ -1,5 +1,7 @@
+import ./clear_track { ClearTrack }
 import ./room { Reason }
 import ./samples { passing_loop, with_spur, yard_of }
+import ./units { Meters, Span }
 
 fn only_siding(tracks: Str) -> Siding { Survey(yard_of(tracks)).sidings[0] }
 

@@ -2,7 +2,8 @@
 // others on the sidings, and measures between their outlines.
 import ../fleet { Vehicle }
 import ../samples { yard_of }
-import ../survey { Siding, Survey }
+import ../siding { Siding }
+import ../survey { Survey }
 import ../units { Meters, Span, to_meters }
 import ../yard { Yard }
 import ./rails { Place, Rail, Road, Spot, lay_roads, plot, spot_at }

@@ -2,7 +2,8 @@
 import random
 import ../blocking { BlockingPart }
 import ../permits { Permits }
-import ../survey { Siding, Survey }
+import ../siding { Siding }
+import ../survey { Survey }
 import ../trains { Standing, Train }
 import ../units { Meters, Span }
 import ../yard { Yard }

@@ -4,7 +4,8 @@ import ../plan/sheet
 import ../plan/viewer { panels }
 import ../report
 import ../samples { yard_of }
-import ../survey { Siding, Survey }
+import ../siding { Siding }
+import ../survey { Survey }
 import ../trains { Train }
 import ../units { Meters, Span, to_meters }
 import ../yard { Yard }

@@ -10,7 +10,8 @@ import ../layout { Gap, Layout, Line }
 import ../rectangle { Rectangle }
 import ../report
 import ../room { Reason }
-import ../survey { Siding, Survey }
+import ../siding { Siding }
+import ../survey { Survey }
 import ../trains { Standing }
 import ../units { Meters, Span, figure }
 import ./scene { Scene }

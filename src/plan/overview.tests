@@ -4,7 +4,6 @@ import ../model/clearance { distance_to_side, outline }
 import ../model/permits { any_permitting_yard }
 import ../model/rails { Road, Spot, lay_roads, spot_at }
 import ../model/yards { Shape, any_yard }
-import ../survey { Siding }
 import ../trains { Train }
 import ../units { Meters, figure, to_meters }
 import ../yard { Yard }

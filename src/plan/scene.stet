@@ -5,7 +5,8 @@ import ../fleet { Fleet }
 import ../geometry { Chain, Point, Pose, Segment }
 import ../overhang
 import ../rectangle { Rectangle }
-import ../survey { Siding, Survey }
+import ../siding { Siding }
+import ../survey { Survey }
 import ../units { Span }
 
 // The drawing's origin is the middle of the yard, since viewers lose the last digits of large map

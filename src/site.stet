@@ -1,0 +1,45 @@
+// What the rest of the yard leaves for one siding: its room, and where a vehicle on it would foul.
+import ./blocking { Blockable }
+import ./fleet { Fleet }
+import ./fouling { Zone }
+import ./geometry { Chain }
+import ./limits { Foul }
+import ./room { Room }
+import ./spacing { Spacing }
+import ./units { Meters, Span }
+
+pub data Site {
+  line: Size,
+  chain: read Chain,
+  room: Room,
+  vehicles: Fleet,
+  clearance: Meters,
+  may_block: [Size],  // the lines that its allow lines name
+  zones: [Zone],      // for both kinds of vehicle
+}
+
+pub fn Site.all_fouls(self) -> List<Foul> { @zones.map(zone => zone.foul) }
+
+pub fn Site.fouls_of(self, allowed: Size?) -> List<Foul> {
+  claim every zone in @zones {
+    if zone.allowed == allowed { result.has(zone.foul) }
+  }
+
+  claim every foul in result {
+    @zones.any(zone => zone.allowed == allowed and zone.foul == foul)
+  }
+
+  @zones.filter(zone => zone.allowed == allowed).map(zone => zone.foul)
+}
+
+pub fn Site.stopping_limits(self) -> Span? {
+  limits.stopping_limits(@room.span, @fouls_of(none), @vehicles.car.length)
+}
+
+pub fn Site.blockable_tracks(self) -> List<Blockable> {
+  @may_block.map(line => Blockable { line, fouls: @fouls_of(line) })
+}
+
+pub fn Site.spacing(self) -> Spacing {
+  Spacing { chain: @chain, vehicles: @vehicles, clearance: @clearance }
+}
