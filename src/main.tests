@@ -2,12 +2,12 @@
 import server/scenarios {
   CommandResult, read_file, read_file_bytes, run_command, start_command, write_file,
 }
-import ./samples { faulty, passing_loop, settings, tiny_loops, with_spur }
+import ./samples {
+  faulty, iron_ore_settings, loadout, mulga_flat, mulga_flat_tracks, passing_loop, settings,
+  tiny_loops, with_spur,
+}
 
 const loop_yard: Text = "yard Crossing\n{settings}\n{passing_loop}\n"
-
-const mulga_flat: Str = embed "../examples/mulga-flat.yard"
-const loadout: Str = embed "../examples/loadout.yard"
 
 fn with_tool(scene: fn()) {
   scenarios.run(main, autostart: false, files: [("loop.yard", loop_yard)], scene)
@@ -196,7 +196,7 @@ test "'--svg *.yard' doesn't save the second yard's plan over the first" with sc
     write_file("a.yard", mulga_flat)
     write_file(
       "b.yard",
-      "{iron_ore}\nsiding Road at 0 0 heading 0 locomotives 0\nstraight 300\nbuffer",
+      "{iron_ore_settings}\nsiding Road at 0 0 heading 0 locomotives 0\nstraight 300\nbuffer",
     )
     outcome = run_command("--svg a.yard b.yard")
     expect read_file("a.yard") == mulga_flat
@@ -230,26 +230,17 @@ test "a reader that goes away ends the tool with 141" with scenarios {
   })
 }
 
-const iron_ore = """
-  clearance 0.6
-  end-margin 5
-  car length 10.9 width 3.3 bogies 7
-  locomotive length 22.6 width 3.1 bogies 14.2
-  """
-
-fn expect_outcome(yard: Str, expected: CommandResult) {
-  expect_file_outcome("{iron_ore}\n{yard}", expected)
-}
-
-fn expect_file_outcome(file: Str, expected: CommandResult) {
+// Runs the tool on a file named a.yard, which has just this text.
+fn expect_outcome(file: Str, expected: CommandResult) {
   with_tool(() => {
     write_file("a.yard", file)
     expect run_command("a.yard") == expected
   })
 }
 
-const gidgee = """
+const gidgee: Text = """
   yard Gidgee passing loop
+  {iron_ore_settings}
   track Main at 0 0 heading 0
     straight 100
     switch W facing left radius 300 angle 8
@@ -304,7 +295,8 @@ test "a long train stands across a spur's switch" with scenarios {
   expect_outcome(yard, CommandResult { stdout })
 }
 
-const two_roads = """
+const two_roads: Text = """
+  {iron_ore_settings}
   siding North at 0 100 heading 0 locomotives 1
     straight 400.05
     switch N facing left radius 210 angle 10
@@ -384,6 +376,7 @@ test "a millimeter past a mark is enough to block" with scenarios {
 
 test "a train that has to block takes the place where it blocks the fewest" with scenarios {
   yard = """
+    {iron_ore_settings}
     siding North at 0 100 heading 0 locomotives 1
       straight 200.05
       switch N1 facing left radius 210 angle 10
@@ -458,6 +451,7 @@ test "a train that has to block takes the place where it blocks the fewest" with
 
 test "a track that branches from an allowed one still sets a limit" with scenarios {
   yard = """
+    {iron_ore_settings}
     siding Road at 0 0 heading 0 locomotives 1
       straight 100.05
       switch A facing left radius 210 angle 10
@@ -499,6 +493,7 @@ test "a track that branches from an allowed one still sets a limit" with scenari
 
 test "a spur that may block its main line still keeps the end margin" with scenarios {
   yard = """
+    {iron_ore_settings}
     track Main at 0 0 heading 0
       straight 2
       switch W facing left radius 210 angle 10
@@ -532,6 +527,7 @@ test "a spur that may block its main line still keeps the end margin" with scena
 
 test "an allow line that can't be used is refused by its number" with scenarios {
   road = """
+    {iron_ore_settings}
     siding Road at 0 0 heading 0 locomotives 1
       straight 100
       switch A facing left radius 210 angle 10
@@ -631,7 +627,7 @@ test "trains are reported by siding, and then as they're listed" with scenarios 
     Spares   South   4 cars                         20 to 64 m  fits, with 195 m to spare
 
     """
-  expect_file_outcome(yard, CommandResult { stdout })
+  expect_outcome(yard, CommandResult { stdout })
 }
 
 test "a train that's past a limit takes nothing from what's to spare" with scenarios {
@@ -657,7 +653,7 @@ test "a train that's past a limit takes nothing from what's to spare" with scena
     Fuel   Loop    6 cars + 1 locomotive   350 to 438 m  DOES NOT FIT: 6.6 m past a limit
 
     """
-  expect_file_outcome(yard, CommandResult { exit_code: 1, stdout })
+  expect_outcome(yard, CommandResult { exit_code: 1, stdout })
 }
 
 test "the first of three trains is a millimeter past a limit" with scenarios {
@@ -675,7 +671,7 @@ test "the first of three trains is a millimeter past a limit" with scenarios {
     Late    North   7 cars                      400 to 477 m  fits, with 296 m to spare
 
     """
-  expect_file_outcome(yard, CommandResult { exit_code: 1, stdout })
+  expect_outcome(yard, CommandResult { exit_code: 1, stdout })
 }
 
 test "a train with no place can't join others, or be joined" with scenarios {
@@ -692,7 +688,7 @@ test "a train with no place can't join others, or be joined" with scenarios {
     train Shunter on North locomotives 1 cars 0 at 200
     """
   expected = refusal("a.yard:14: to share North, each train needs an 'at'")
-  expect_file_outcome("{storage}\n{each(joining, joined)}", expected)
+  expect_outcome("{storage}\n{each(joining, joined)}", expected)
 }
 
 test "two trains without the clearance between them don't fit, and name nothing that they block"
@@ -717,6 +713,7 @@ test "two trains without the clearance between them don't fit, and name nothing 
 test "a main line that's listed only as far as its switch still has traffic beyond it"
     with scenarios {
   yard = """
+    {iron_ore_settings}
     track Main at 0 0 heading 0
       straight 100
       switch W facing left radius 190 angle 1:12
@@ -744,6 +741,7 @@ test "a main line that's listed only as far as its switch still has traffic beyo
 
 test "traffic runs back from a main line's start, but not past its buffer stop" with scenarios {
   yard = """
+    {iron_ore_settings}
     track Main at 0 0 heading 0
       switch W trailing left radius 190 angle 1:12
       straight 200
@@ -775,7 +773,7 @@ test "traffic runs back from a main line's start, but not past its buffer stop" 
 
 test "a train doesn't fit under one that's past a limit" with scenarios {
   yard = """
-    {mulga_flat.cut_text("\ntrain ").0}
+    {mulga_flat_tracks}
     train Done on Repair locomotives 0 cars 3 at 240
     train Scrap on Repair locomotives 0 cars 4 at 265
     """
@@ -802,11 +800,12 @@ test "a train doesn't fit under one that's past a limit" with scenarios {
     Scrap  Repair  4 cars   265 to 308.6 m  DOES NOT FIT: 10.5 m past a limit
 
     """
-  expect_file_outcome(yard, CommandResult { exit_code: 1, stdout })
+  expect_outcome(yard, CommandResult { exit_code: 1, stdout })
 }
 
 test "a train needs just the clearance from one that's too long or past a limit" with scenarios {
   yard = """
+    {iron_ore_settings}
     siding North at 0 0 heading 0 locomotives 0
       straight 300
       buffer
@@ -844,23 +843,11 @@ test "a train needs just the clearance from one that's too long or past a limit"
 }
 
 test "a join that misses only in angle is headed with the angle" with scenarios {
+  askew = passing_loop.replace("200 angle 10\n  join", "199.2 angle 10.02\n  join")
   yard = """
     yard Crossing loop
-    clearance 0.5
-    end-margin 3
-    car length 11 width 3.3 bogies 7
-    locomotive length 22 width 3.1 bogies 14
-    track Main at 0 0 heading 0
-      straight 50
-      switch W facing left radius 200 angle 10
-      straight 400
-      switch E trailing left radius 200 angle 10
-      straight 50
-    siding Loop from W locomotives 2
-      curve right radius 200 angle 10
-      straight adjustable
-      curve right radius 199.2 angle 10.02
-      join E
+    {settings}
+    {askew}
     train Ore on Loop locomotives 2 cars 31
     """
   stdout = """
@@ -880,11 +867,12 @@ test "a join that misses only in angle is headed with the angle" with scenarios 
     Loop misses switch E: it ends 0.02° askew to the right.
 
     """
-  expect_file_outcome(yard, CommandResult { exit_code: 1, stdout })
+  expect_outcome(yard, CommandResult { exit_code: 1, stdout })
 }
 
 test "a loop that closes only within the tolerance keeps its last car" with scenarios {
   yard = """
+    {iron_ore_settings}
     track Main at 0 0 heading 0
       straight 100
       switch W facing left radius 1200 angle 1:12
@@ -918,6 +906,7 @@ test "a loop that closes only within the tolerance keeps its last car" with scen
 test "a balloon loop is closed on its own switch, and keeps clear of itself" with scenarios {
   yard = """
     yard Mine balloon
+    {iron_ore_settings}
     siding Balloon at 665000 7750000 heading 35 locomotives 3
       straight 200
       switch B facing left radius 300 angle 30
@@ -941,12 +930,13 @@ test "a balloon loop is closed on its own switch, and keeps clear of itself" wit
 
     """
   with_tool(() => {
-    expect run_command("-", input: "{iron_ore}\n{yard}") == CommandResult { stdout }
+    expect run_command("-", input: yard) == CommandResult { stdout }
   })
 }
 
 test "a loop that misses sideways has a gap, and still holds its train" with scenarios {
   yard = """
+    {iron_ore_settings}
     track Main at 0 0 heading 0
       straight 50
       switch W facing left radius 210 angle 10
@@ -982,6 +972,7 @@ test "a loop that misses sideways has a gap, and still holds its train" with sce
 
 test "a siding is left with no room by the least amount" with scenarios {
   yard = """
+    {iron_ore_settings}
     track Main at 0 0 heading 0
       straight 100
     siding Beside at 0 3.899 heading 0 locomotives 1
@@ -1027,6 +1018,7 @@ test "a siding is left with no room by the least amount" with scenarios {
 
 test "trains that have the clearance along the rails can be too close on a curve" with scenarios {
   yard = """
+    {iron_ore_settings}
     siding Bend at 0 0 heading 0 locomotives 1
       curve left radius 150 angle 170
       buffer
@@ -1056,6 +1048,7 @@ test "trains that have the clearance along the rails can be too close on a curve
 
 test "a train that hangs over an end is too close to one that it lies across" with scenarios {
   yard = """
+    {iron_ore_settings}
     siding Hook at 0 0 heading 0 locomotives 0
       straight 300
       curve left radius 100 angle 270
@@ -1085,6 +1078,7 @@ test "a train that hangs over an end is too close to one that it lies across" wi
 
 test "a train on a siding's shorter clear stretch is past a limit" with scenarios {
   yard = """
+    {iron_ore_settings}
     track Across at 120 -50 heading 90
       straight 100
     siding Long at 0 0 heading 0 locomotives 1
@@ -1112,6 +1106,7 @@ test "a train on a siding's shorter clear stretch is past a limit" with scenario
 test "where only a locomotive would foul, cars block if they take up the length of one"
     with scenarios {
   yard = """
+    {iron_ore_settings}
     track Inner at 0 -100 heading 0
       curve left radius 100 angle 90
     siding Outer at 0 -104.27 heading 0 locomotives 0
@@ -1145,10 +1140,10 @@ test "where only a locomotive would foul, cars block if they take up the length 
 
 test "a clearance of 0 is refused" with scenarios {
   file = """
-    {iron_ore.replace("clearance 0.6", "clearance 0")}
+    {iron_ore_settings.replace("clearance 0.6", "clearance 0")}
     siding Road at 0 0 heading 0 locomotives 0
       straight 100
     """
   message = "a.yard:1: expected meters from 0.001 to 10, with at most 3 decimals, but found '0'"
-  expect_file_outcome(file, refusal(message))
+  expect_outcome(file, refusal(message))
 }

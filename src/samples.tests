@@ -1,4 +1,5 @@
-// Yards that several modules' tests share.
+// Yards and vehicles that several modules' tests share.
+import ./fleet { Fleet, Vehicle }
 import ./yard { Yard }
 import ./yard_file
 
@@ -10,7 +11,27 @@ pub const settings = """
   locomotive length 22 width 3.1 bogies 14
   """
 
+// The vehicles that `settings` lists.
+pub const sample_fleet = Fleet {
+  car: Vehicle { length: 11, width: 3.3, bogie_spacing: 7 },
+  locomotive: Vehicle { length: 22, width: 3.1, bogie_spacing: 14 },
+}
+
+// Figures that aren't round, for use in place of `settings`.
+pub const iron_ore_settings = """
+  clearance 0.6
+  end-margin 5
+  car length 10.9 width 3.3 bogies 7
+  locomotive length 22.6 width 3.1 bogies 14.2
+  """
+
 pub fn yard_of(tracks: Str) -> Yard { yard_file.parse("{settings}\n{tracks}") }
+
+pub const mulga_flat: Str = embed "../examples/mulga-flat.yard"
+pub const loadout: Str = embed "../examples/loadout.yard"
+
+// Mulga Flat without its trains.
+pub const mulga_flat_tracks: Text = mulga_flat.cut_text("\ntrain ").0
 
 // Each end of the loop is an S of two equal arcs, which moves it 6.08 m to the side.
 pub const passing_loop = """

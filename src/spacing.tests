@@ -1,17 +1,18 @@
 import vectors { vec2 }
 import ./fleet { Vehicle }
 import ./geometry { Pose, Segment }
+import ./samples { sample_fleet }
 import ./trains { Train }
-
-const ore = Fleet {
-  car: Vehicle { length: 11, width: 3.3, bogie_spacing: 7 },
-  locomotive: Vehicle { length: 22, width: 3.1, bogie_spacing: 14 },
-}
 
 const cut = Train { name: "Cut", locomotives: 0, cars: 12 }
 
 // Returns whether two such trains are too close by rail and by air, with `gap` between their ends.
-fn closeness(train: Train, gap: Meters, curvature: F64, vehicles: Fleet = ore) -> (Bool, Bool) {
+fn closeness(
+  train: Train,
+  gap: Meters,
+  curvature: F64,
+  vehicles: Fleet = sample_fleet,
+) -> (Bool, Bool) {
   start = Pose { point: vec2(665_000.0, 7_750_000.0), heading: 1.0 }
   chain = Chain([Segment { start, length: 300.0, curvature }])
   spacing = Spacing { chain, vehicles, clearance: 0.5 }

@@ -1,14 +1,10 @@
 import vectors { vec2 }
 import ./geometry { Chain, Pose, Segment }
-
-const ore = Fleet {
-  car: Vehicle { length: 11, width: 3.3, bogie_spacing: 7 },
-  locomotive: Vehicle { length: 22, width: 3.1, bogie_spacing: 14 },
-}
+import ./samples { sample_fleet }
 
 // The train is 154 m long.
 fn verdict(at: Meters?, limits: Span?) -> Verdict {
-  stand(Train { name: "Ore", locomotives: 2, cars: 10, at }, ore, limits, []).verdict
+  stand(Train { name: "Ore", locomotives: 2, cars: 10, at }, sample_fleet, limits, []).verdict
 }
 
 test "a train may touch both limits, but not pass one by a millimeter" {
@@ -32,13 +28,13 @@ fn shared_verdicts(cuts: [(Count, Meters)]) -> List<Verdict> {
     (cars, at) = cuts[index]
     stand(
       Train { name: "T{index}", locomotives: 0, cars, at },
-      ore,
+      sample_fleet,
       Span { start: 3, end: 497 },
       [],
     )
   })
 
-  share(alone, 494, Spacing { chain, vehicles: ore, clearance: 0.5 })
+  share(alone, 494, Spacing { chain, vehicles: sample_fleet, clearance: 0.5 })
     .map(standing => standing.verdict)
 }
 

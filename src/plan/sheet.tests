@@ -1,5 +1,5 @@
 import ../report
-import ../samples { passing_loop, with_spur, yard_of }
+import ../samples { mulga_flat_tracks, passing_loop, with_spur, yard_of }
 import ../yard_file
 import ./viewer { of_class, panels }
 
@@ -25,12 +25,9 @@ test "each vehicle is drawn, and one that's past a limit stands out" {
   expect of_class(in_overview, "outside").size == outside
 }
 
-const mulga_flat: Str = embed "../../examples/mulga-flat.yard"
-
 test "a car that hangs over a buffer stop is red, in the overview and in the close-up" {
-  tracks = mulga_flat.cut_text("\ntrain ").0
   yard = yard_file.parse("""
-    {tracks}
+    {mulga_flat_tracks}
     train Done on Repair locomotives 0 cars 3 at 240
     train Scrap on Repair locomotives 0 cars 4 at 265
     """)
