@@ -9,6 +9,14 @@ import ../yard { Yard }
 import ./rails { Place, Rail, Road, Spot, lay_roads, plot, spot_at }
 import ./yards { Shape, any_yard }
 
+// How far the model's air may differ from the program's. The model is good to about 2 mm, and the
+// program rounds to the nearest millimeter.
+pub const model_error = 0.003
+
+// How much air a place may have to spare, and still count as a foul. The program finds fouls to
+// about a centimeter, on the safe side.
+pub const search_error = 0.015
+
 // Returns where `is_past` first holds, to a ten-thousandth of the range.
 fn bisect(low: F64, high: F64, is_past: fn(F64) -> Bool) -> F64 {
   var before = low, past = high
@@ -243,14 +251,12 @@ pub fn Model.check(self, siding: Siding) {
   road = siding.line
   room = @room(road)
   clearance = F64(@yard.clearance)
-
-  // The model is good to about 2 mm, and the program rounds to the nearest.
   for span in siding.clear.uncounted {
-    expect room.covers(span) and @is_clear(road, span, clearance - 0.003)
+    expect room.covers(span) and @is_clear(road, span, clearance - model_error)
   }
 
   limits = siding.limits else return
-  expect room.covers(limits) and @is_clear(road, limits, clearance - 0.003)
+  expect room.covers(limits) and @is_clear(road, limits, clearance - model_error)
   for (limit, inward) in [(limits.start, 1.0), (limits.end, -1.0)] {
     if limit == room.start or limit == room.end { continue }
     expect [@yard.fleet.car, @yard.fleet.locomotive].any(vehicle => {
@@ -272,8 +278,7 @@ test "vehicles are clear all the way between the limits, and foul just beyond th
 }
 
 pub fn Model.check_is_longest(self, siding: Siding) {
-  // Fouls are found to about a centimeter, on the safe side.
-  longest = @longest_clear(siding.line, F64(@yard.clearance) + 0.015)
+  longest = @longest_clear(siding.line, F64(@yard.clearance) + search_error)
   usable = F64(siding.limits.map(limits => limits.length()) else 0)
   if longest >= F64(@yard.fleet.car.length) { expect usable > longest - 0.01 }
 }
@@ -299,7 +304,7 @@ pub fn Model.check_reasons(self, siding: Siding) {
   limits = siding.limits else return
   reasons = siding.reasons else panic("limits have reasons")
   room = @room(siding.line)
-  needed = F64(@yard.clearance) + 0.015
+  needed = F64(@yard.clearance) + search_error
   for (limit, inward, reason, furthest) in [
     (limits.start, 1.0, reasons.start, room.start),
     (limits.end, -1.0, reasons.end, room.end),

@@ -7,7 +7,7 @@ import ../survey { Survey }
 import ../trains { Standing, Train }
 import ../units { Meters, Span }
 import ../yard { Yard }
-import ./clearance { Model, air_between, outline }
+import ./clearance { Model, air_between, model_error, outline, search_error }
 import ./rails { Spot }
 import ./yards { Shape, any_yard }
 
@@ -69,12 +69,12 @@ test "a train that fits is clear of every track but those that it names, which i
     }
 
     unnamed = model.with_traffic_on(road => not standing.blocks.has(road))
-    expect unnamed.is_clear(siding.line, span, clearance - 0.003)
+    expect unnamed.is_clear(siding.line, span, clearance - model_error)
     for named in standing.blocks {
       expect may_block(model, siding, named)
       expect not model
         .with_traffic_on(road => road == named)
-        .is_clear(siding.line, span, clearance + 0.015)
+        .is_clear(siding.line, span, clearance + search_error)
     }
   }
 }
@@ -96,7 +96,7 @@ test "two trains that fit leave the clearance between them" {
   for index, train in bodies {
     others = bodies[..index].flat_map(cars => cars)
     expect train.all(
-      car => others.all(other => air_between(car, other) >= F64(yard.clearance) - 0.003)
+      car => others.all(other => air_between(car, other) >= F64(yard.clearance) - model_error)
     )
   }
 }
@@ -155,7 +155,7 @@ test "the rest of the track between the limits is in parts that name what's bloc
       expect limits.covers(span) and not lines.is_empty()
       expect model
         .with_traffic_on(road => not lines.has(road))
-        .is_clear(siding.line, span, clearance - 0.003)
+        .is_clear(siding.line, span, clearance - model_error)
       around = Span {
         start: max(span.start - reach, limits.start),
         end: min(span.end + reach, limits.end),
@@ -164,7 +164,7 @@ test "the rest of the track between the limits is in parts that name what's bloc
       for named in lines {
         expect not model
           .with_traffic_on(road => road == named)
-          .is_clear(siding.line, around, clearance + 0.015)
+          .is_clear(siding.line, around, clearance + search_error)
       }
     }
   }

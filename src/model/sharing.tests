@@ -9,7 +9,7 @@ import ../survey { Survey }
 import ../trains { Train }
 import ../units { Meters, Span, to_meters }
 import ../yard { Yard }
-import ./clearance { air_between, outline }
+import ./clearance { air_between, model_error, outline }
 import ./permits { any_permitting_yard }
 import ./rails { Road, Spot, lay_roads }
 import ./yards { Shape }
@@ -84,12 +84,12 @@ fn check_verdicts(yard: Yard) {
       expect (verdict is :fits(_) | :too_close(_)) == is_inside
       if verdict is :fits(spare) {
         expect spare >= 0 and spare == limits.length() - taken
-        expect others.all(other => room_between(one, other) >= clearance - 0.003)
+        expect others.all(other => room_between(one, other) >= clearance - model_error)
       }
 
       if verdict is :too_close(name) {
         expect others.any(
-          other => other.name == name and room_between(one, other) < clearance + 0.003
+          other => other.name == name and room_between(one, other) < clearance + model_error
         )
       }
     }
