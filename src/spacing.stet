@@ -1,9 +1,8 @@
 // Whether two trains that stand on the same siding leave the clearance between them.
+import ./cuts { Cut }
 import ./fleet { Fleet }
 import ./fouling { rounding_allowance }
 import ./geometry { Chain }
-import ./overhang
-import ./rectangle { Rectangle }
 import ./trains { Standing }
 import ./units { Meters, Span, to_meters }
 
@@ -25,7 +24,7 @@ pub fn Spacing.is_close_by_air(self, one: Standing, other: Standing) -> Bool {
   rails = Span { start: 0, end: to_meters(@chain.length()) }
   are_on_rails = rails.covers(one.span) and rails.covers(other.span)
   if are_on_rails and rails_between(one.span, other.span) >= @reach() { return false }
-  @are_close(Cut(one), Cut(other))
+  @are_close(one.cut(@vehicles), other.cut(@vehicles))
 }
 
 // Vehicles on the rails are clear if they're this far apart by rail. All of each is within its own
@@ -36,47 +35,20 @@ fn Spacing.reach(self) -> Meters { (@longest() * 2 + @clearance) * 2 }
 
 fn Spacing.longest(self) -> Meters { max(@vehicles.car.length, @vehicles.locomotive.length) }
 
-// Some of a train's vehicles, coupled together, with any locomotives first.
-data Cut { locomotives: Int, count: Int, span: Span }
-
-fn Cut.new(whole: Standing) -> Cut {
-  Cut { locomotives: whole.train.locomotives, count: whole.train.vehicle_count(), span: whole.span }
-}
-
-fn Spacing.halves(self, whole: Cut) -> (Cut, Cut) {
-  count = whole.count / 2
-  locomotives = min(count, whole.locomotives)
-  coupling = whole.span.start
-    + @vehicles.locomotive.length * locomotives
-    + @vehicles.car.length * (count - locomotives)
-  front = Cut { locomotives, count, span: Span { ..whole.span, end: coupling } }
-  rear = Cut {
-    locomotives: whole.locomotives - locomotives,
-    count: whole.count - count,
-    span: Span { ..whole.span, start: coupling },
-  }
-
-  (front, rear)
-}
-
-fn Cut.middle(self) -> F64 { F64(@span.start + @span.end) / 2.0 }
-
 // Halves the cuts until they're plainly apart, or are one vehicle each. No corner is further from a
 // cut's middle than half of its length and half of a vehicle's.
 fn Spacing.are_close(self, one: Cut, other: Cut) -> Bool {
-  if one.count < other.count { return @are_close(other, one) }
-  apart = (@chain.pose_at(one.middle()).point - @chain.pose_at(other.middle()).point).length()
+  if one.count() < other.count() { return @are_close(other, one) }
+  apart =
+    (@chain.pose_at(one.span.middle()).point - @chain.pose_at(other.span.middle()).point).length()
   lengths = F64(one.span.length() + other.span.length())
   if apart >= lengths / 2.0 + F64(@longest() + @clearance) { return false }
-  if one.count == 1 {
-    return @body(one).is_closer_than(F64(@clearance) - rounding_allowance, @body(other))
+  if one.count() == 1 {
+    body = one.vehicle(0, @vehicles).outline(@chain)
+    other_body = other.vehicle(0, @vehicles).outline(@chain)
+    return body.is_closer_than(F64(@clearance) - rounding_allowance, other_body)
   }
 
-  (front, rear) = @halves(one)
+  (front, rear) = one.split(one.count() / 2, @vehicles)
   @are_close(front, other) or @are_close(rear, other)
-}
-
-fn Spacing.body(self, single: Cut) -> Rectangle {
-  vehicle = if single.locomotives > 0 { @vehicles.locomotive } else { @vehicles.car }
-  overhang.body_at(@chain, vehicle, single.middle())
 }

@@ -1,6 +1,7 @@
 // Stands trains on their siding, and judges whether each fits.
 import ./blocking { Blockable }
-import ./fleet { Count, Fleet, Vehicle, coupled_length }
+import ./cuts { Cut }
+import ./fleet { Count, Fleet, coupled_length }
 import ./spacing { Spacing }
 import ./units { Meters, Span }
 
@@ -8,18 +9,8 @@ import ./units { Meters, Span }
 // if the planner has said.
 pub data Train { name: Text, locomotives: Count, cars: Count, at: Meters? = none }
 
-pub fn Train.vehicle_count(self) -> Size { @locomotives + @cars }
-
-// Returns one of the vehicles, and where it stands if the train begins at `start`.
-pub fn Train.vehicle(self, index: Int, start: Meters, vehicles: Fleet) -> (Vehicle, Span) {
-  require 0 <= index < @vehicle_count()
-
-  vehicle = if index < @locomotives { vehicles.locomotive } else { vehicles.car }
-  locomotives_before = min(index, @locomotives)
-  front = start
-    + vehicles.locomotive.length * locomotives_before
-    + vehicles.car.length * (index - locomotives_before)
-  (vehicle, Span { start: front, end: front + vehicle.length })
+fn Train.placed_at(self, start: Meters, vehicles: Fleet) -> Cut {
+  Cut(@locomotives, @cars, start, vehicles)
 }
 
 pub type Verdict =
@@ -39,6 +30,8 @@ pub type Standing {
 }
 
 pub fn Standing.fits(self) -> Bool { @verdict is :fits(_) }
+
+pub fn Standing.cut(self, vehicles: Fleet) -> Cut { @train.placed_at(@span.start, vehicles) }
 
 // Judges a train as if it had the siding to itself. With no position of its own, it stands where it
 // blocks the fewest of the tracks. If it's too long, it's drawn up to the far limit.
@@ -89,9 +82,9 @@ pub fn stand(train: Train, vehicles: Fleet, limits: Span?, tracks: [Blockable]) 
     :too_close(_) => false
   }
 
-  length = vehicles.locomotive.length * train.locomotives + vehicles.car.length * train.cars
+  length = train.placed_at(0, vehicles).span.length()
   start = train.at else limits.map(span => blocking.best_end(length, span, tracks) - length) else 0
-  occupied = Span { start, end: start + length }
+  occupied = train.placed_at(start, vehicles).span
   verdict = judge(occupied, limits)
   blocks = if verdict is :fits(_) { blocking.blocked_lines(occupied, tracks) } else { [] }
   Standing { train, span: occupied, verdict, blocks }

@@ -16,6 +16,8 @@ pub data Span { start: Meters, end: Meters }
 
 pub fn Span.length(self) -> Meters { @end - @start }
 
+pub fn Span.middle(self) -> F64 { F64(@start + @end) / 2.0 }
+
 pub fn Span.covers(self, other: Span) -> Bool { @start <= other.start and other.end <= @end }
 
 expect to_meters(100.1 + 200.2) == 300.3

@@ -1,9 +1,9 @@
 // Draws the yard once, in meters, for the views on the sheet to show at their own scales.
 import markup
 import vectors { vec2 }
+import ../cuts { PlacedVehicle }
 import ../fleet { Fleet }
 import ../geometry { Chain, Point, Pose, Segment }
-import ../overhang
 import ../rectangle { Rectangle }
 import ../siding { Siding }
 import ../survey { Survey }
@@ -136,16 +136,18 @@ fn train_bodies(siding: Siding, chain: Chain, vehicles: Fleet) -> List<Body> {
   rails = Span { start: 0, end: units.to_meters(chain.length()) }
   var drawn = List<Body>()
   for standing in siding.standings {
-    for index in 0..standing.train.vehicle_count() {
-      (vehicle, span) = standing.train.vehicle(index, standing.span.start, vehicles)
-      if span.end <= rails.start or span.start >= rails.end { continue }
-      is_locomotive = index < standing.train.locomotives
-      is_inside = siding.limits is some(limits) and limits.covers(span)
-      class = if not is_inside { "outside" } else if is_locomotive { "locomotive" } else { "car" }
-      shape = overhang.body_at(chain, vehicle, F64(span.start + span.end) / 2.0)
-      drawn.push(Body { shape, class })
+    cut = standing.cut(vehicles)
+    for index in 0..cut.count() {
+      placed = cut.vehicle(index, vehicles)
+      if placed.span.end <= rails.start or placed.span.start >= rails.end { continue }
+      drawn.push(Body { shape: placed.outline(chain), class: class_of(placed, siding.limits) })
     }
   }
 
   drawn
+}
+
+fn class_of(placed: PlacedVehicle, limits: Span?) -> Text {
+  is_inside = limits is some(span) and span.covers(placed.span)
+  if not is_inside { "outside" } else if placed.is_locomotive { "locomotive" } else { "car" }
 }

@@ -113,14 +113,15 @@ fn Strip.sharing_trains(self) -> Layer {
 }
 
 fn Strip.train(self, standing: Standing, y: F64) -> List<Html> {
-  locomotives = @survey.yard.fleet.locomotive.length * standing.train.locomotives
-  front = @locate(standing.span.start, y - 6.0)
-  coupling = @locate(standing.span.start + locomotives, front.y)
-  rear = @locate(standing.span.end, front.y)
-  [
-    box(front, vec2(coupling.x - front.x, 12.0), "locomotive"),
-    box(coupling, vec2(rear.x - coupling.x, 12.0), "car"),
-  ]
+  vehicles = @survey.yard.fleet
+  whole = standing.cut(vehicles)
+  (locomotives, cars) = whole.split(whole.locomotives, vehicles)
+  [@bar(locomotives.span, "locomotive", y), @bar(cars.span, "car", y)]
+}
+
+fn Strip.bar(self, span: Span, class: Str, y: F64) -> Html {
+  corner = @locate(span.start, y - 6.0)
+  box(corner, vec2(@locate(span.end, y).x - corner.x, 12.0), class)
 }
 
 fn Strip.verdict(self, standing: Standing) -> Text {
