@@ -28,11 +28,15 @@ const kept_length = 8.0
 // The passing vehicle, on the line with that index, that a parked one comes too close to.
 pub data Conflict { line: Size, parked: Rectangle, passing: Rectangle }
 
-// A foul, and the cause of each part of it, in order. If it's of a line that may be blocked,
-// `allowed` is that line. Otherwise it's of any of the others.
+// The lines whose traffic a foul is of, as seen from one siding.
+pub type Scope =
+  | protected_lines       // all that the siding may not block, taken together
+  | blockable_line(Size)  // one that it may block
+
+// A foul, and the cause of each part of it, in order.
 pub type Zone {
   pub readonly foul: Foul,
-  pub readonly allowed: Size?,
+  pub readonly scope: Scope,
   vehicle: Vehicle,
   causes: List<Cause>,
 }
@@ -101,46 +105,46 @@ fn Traffic.halves(self, whole: Passage) -> [Passage; 2] {
 }
 
 // Returns the zones where this vehicle would foul if it stood on the line, in the order that they
-// end. Each of the `allowed` lines has zones of its own, which may overlap any others.
+// end. Each line in `may_block` has zones of its own, which may overlap any others.
 pub fn Traffic.fouling_zones(
   self,
   layout: Layout,
   line: Size,
   vehicle: Vehicle,
   clearance: Meters,
-  allowed: [Size] = [],
+  may_block: [Size] = [],
 ) -> List<Zone> {
   claim every zone in result {
-    if zone.allowed is some(other) { allowed.has(other) }
+    if zone.scope is :blockable_line(other) { may_block.has(other) }
   }
 
   chain = layout.lines[line].chain
   search = Search {
     traffic: self,
     line,
-    allowed: Set.of(allowed),
+    may_block: Set.of(may_block),
     chain,
     vehicle,
     clearance: F64(clearance) - rounding_allowance,
     half_circle: pi / chain.unevenness(0.0, chain.length()).max_curvature,
   }
 
-  var zones = ZonesByGroup()
+  var zones = ZonesByScope()
   positions = Span { start: 0, end: layout.lines[line].length() - vehicle.length }
   if positions.end >= 0 { search.scan(positions, search.groups(), edit zones) }
   zones.values().flat_map(found => found).sorted_by(zone => zone.foul.last)
 }
 
-// The traffic on one allowed line, or on all of the others. A foul of one group mustn't hide a foul
-// of another, so each has its own result, but they share one search along the siding.
-data Group { allowed: Size?, passages: List<Passage> }
+// The traffic in one scope. A foul of one group mustn't hide a foul of another, so each has its own
+// zones, but they share one search along the siding.
+data Group { scope: Scope, passages: List<Passage> }
 
-type ZonesByGroup = Map<Size?, List<Zone>>
+type ZonesByScope = Map<Scope, List<Zone>>
 
 type Search {
   traffic: read Traffic,
   line: Size,
-  allowed: Set<Size>,
+  may_block: Set<Size>,
   chain: read Chain,
   vehicle: Vehicle,
   clearance: F64,
@@ -150,34 +154,34 @@ type Search {
   half_circle: F64,
 }
 
-fn Search.group_of(self, passage: Passage) -> Size? {
+fn Search.scope_of(self, passage: Passage) -> Scope {
   line = @traffic.routes[passage.route].line
-  if @allowed.has(line) { line } else { none }
+  if @may_block.has(line) { :blockable_line(line) } else { :protected_lines }
 }
 
 fn Search.groups(self) -> List<Group> {
   @traffic.passages
-    .group_by(passage => @group_of(passage))
-    .map((allowed, passages) => Group { allowed, passages })
+    .group_by(passage => @scope_of(passage))
+    .map((scope, passages) => Group { scope, passages })
 }
 
-// Whether only the zones of lines that may be blocked are marked as allowed.
-spec fn Search.allows_all(self, by_group: ZonesByGroup) -> Bool {
-  every _, zones in by_group {
+// Whether only the zones of lines that may be blocked are marked as blockable.
+spec fn Search.has_true_scopes(self, by_scope: ZonesByScope) -> Bool {
+  every _, zones in by_scope {
     every zone in zones {
-      if zone.allowed is some(line) { @allowed.has(line) }
+      if zone.scope is :blockable_line(line) { @may_block.has(line) }
     }
   }
 }
 
-fn Search.scan(self, positions: Span, groups: [Group], edit zones: ZonesByGroup) {
-  claim if @allows_all(old zones) { @allows_all(zones) }
+fn Search.scan(self, positions: Span, groups: [Group], edit zones: ZonesByScope) {
+  claim if @has_true_scopes(old zones) { @has_true_scopes(zones) }
 
   parked = @park(positions)
   detail = F64(positions.length())
   var in_doubt = List<Group>()
   for group in groups {
-    if group.allowed is not none
+    if group.scope is :blockable_line(_)
         and positions.length() <= bridged_distance
         and @plainly_fouled(positions, group.passages) is some(fouled) {
       @add_zone(edit zones, positions, fouled)
@@ -196,7 +200,7 @@ fn Search.scan(self, positions: Span, groups: [Group], edit zones: ZonesByGroup)
         and @fouled_from_both_ends(positions, nearby) is some(fouled) {
       @add_zone(edit zones, positions, fouled)
     } else {
-      in_doubt.push(Group { allowed: group.allowed, passages: nearby })
+      in_doubt.push(Group { scope: group.scope, passages: nearby })
     }
   }
 
@@ -270,12 +274,12 @@ fn Search.plainly_fouled(self, positions: Span, passages: [Passage]) -> Passage?
   none
 }
 
-fn Search.add_zone(self, edit by_group: ZonesByGroup, positions: Span, fouled: Passage) {
-  claim if @allows_all(old by_group) { @allows_all(by_group) }
+fn Search.add_zone(self, edit by_scope: ZonesByScope, positions: Span, fouled: Passage) {
+  claim if @has_true_scopes(old by_scope) { @has_true_scopes(by_scope) }
 
   line = @traffic.routes[fouled.route].line
-  allowed = @group_of(fouled)
-  edit zones = by_group.get_or_insert(allowed, [])
+  scope = @scope_of(fouled)
+  edit zones = by_scope.get_or_insert(scope, [])
   cause = Cause { last: positions.end, line, passing: fouled.sweep.bounds }
   if edit zones.last() is some(zone) and zone.foul.last == positions.start {
     zone.foul.last = positions.end
@@ -284,5 +288,5 @@ fn Search.add_zone(self, edit by_group: ZonesByGroup, positions: Span, fouled: P
   }
 
   foul = Foul { first: positions.start, last: positions.end, vehicle_length: @vehicle.length }
-  zones.push(Zone { foul, allowed, vehicle: @vehicle, causes: [cause] })
+  zones.push(Zone { foul, scope, vehicle: @vehicle, causes: [cause] })
 }

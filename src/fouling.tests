@@ -1,11 +1,16 @@
 import ./samples { balloon, passing_loop, yard_of }
 
 // Returns where a car would foul on a line, or else on the track that's listed last.
-fn car_zones(tracks: Str, line: Size? = none, allowed: [Size] = []) -> List<Zone> {
+fn car_zones(tracks: Str, line: Size? = none, may_block: [Size] = []) -> List<Zone> {
   yard = yard_of(tracks)
   laid = layout.lay_out(yard.tracks)
-  Traffic(laid, yard.fleet)
-    .fouling_zones(laid, line else (yard.tracks.size - 1), yard.fleet.car, yard.clearance, allowed)
+  Traffic(laid, yard.fleet).fouling_zones(
+    laid,
+    line else (yard.tracks.size - 1),
+    yard.fleet.car,
+    yard.clearance,
+    may_block,
+  )
 }
 
 const main_line = "track Main at 0 0 heading 0\nstraight 300"
@@ -205,10 +210,13 @@ test "an allowed track's foul is found in full, even where it's inside another's
     {main_line}
     """
   [joint] = car_zones(tracks) else panic("the two fouls overlap")
-  (allowed, lines): (List<Size>, List<Size?>) =
-    each(([0], [0, none]), ([1], [none, 1]), ([0, 1], [0, 1]))
-  [west, east] = car_zones(tracks, allowed: allowed) else panic("each has its own zone")
-  expect [west.allowed, east.allowed] == lines and joint.allowed is none
+  (may_block, scopes): (List<Size>, List<Scope>) = each(
+    ([0], [:blockable_line(0), :protected_lines]),
+    ([1], [:protected_lines, :blockable_line(1)]),
+    ([0, 1], [:blockable_line(0), :blockable_line(1)]),
+  )
+  [west, east] = car_zones(tracks, may_block: may_block) else panic("each has its own zone")
+  expect [west.scope, east.scope] == scopes and joint.scope is :protected_lines
   expect west.foul.first == joint.foul.first and 102.149 <= west.foul.last <= 102.17
   expect 91.83 <= east.foul.first <= 91.851 and east.foul.last == joint.foul.last
   expect west.causes.all(cause => cause.line == 0) and east.causes.all(cause => cause.line == 1)

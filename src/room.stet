@@ -56,15 +56,16 @@ pub fn Room.reasons_for(self, limits: Span, zones: [Zone], chain: Chain) -> Reas
 }
 
 fn foul_before(limits: Span, zones: [Zone], chain: Chain) -> Reason? {
-  zone =
-    try zones.first_where(zone => zone.allowed is none and limits.start == zone.foul.limit_after())
+  zone = try zones.first_where(
+    zone => zone.scope is :protected_lines and limits.start == zone.foul.limit_after()
+  )
   :foul(zone.conflict_at(chain, zone.foul.last))
 }
 
 // A stretch that's too short for a vehicle may begin inside that vehicle's foul.
 fn foul_after(limits: Span, zones: [Zone], chain: Chain) -> Reason? {
   zone = try zones.first_where(
-    zone => zone.allowed is none
+    zone => zone.scope is :protected_lines
       and zone.foul.last >= limits.start
       and limits.end == zone.foul.limit_before(limits.start)
   )

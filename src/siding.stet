@@ -84,12 +84,14 @@ spec fn Siding.keeps_margin(self, line: Line, margin: Meters) -> Bool {
     }
 }
 
-// Whether no vehicle that stands between the limits is in a zone, but for those that are allowed.
+// Whether no vehicle that stands between the limits is in a zone of the protected lines.
 pub spec fn Siding.avoids(self, zones: [Zone]) -> Bool {
   span = @limits else return true
   every zone in zones {
     every at: Meters {
-      if zone.allowed is none and span.start <= at and at + zone.foul.vehicle_length <= span.end {
+      if zone.scope is :protected_lines
+          and span.start <= at
+          and at + zone.foul.vehicle_length <= span.end {
         at < zone.foul.first or at > zone.foul.last
       }
     }
@@ -101,7 +103,7 @@ pub spec fn Siding.avoids(self, zones: [Zone]) -> Bool {
 pub spec fn Siding.names_what_it_fouls(self, zones: [Zone]) -> Bool {
   every standing in @standings {
     standing.verdict is not :fits(_) or every zone in zones {
-      (zone.allowed is some(line) and standing.blocks.has(line)) or every at: Meters {
+      (zone.scope is :blockable_line(line) and standing.blocks.has(line)) or every at: Meters {
         if standing.span.start <= at and at + zone.foul.vehicle_length <= standing.span.end {
           at < zone.foul.first or at > zone.foul.last
         }
@@ -125,11 +127,14 @@ pub fn Siding.new(site: Site, locomotives: Count, listed: [Train]) -> Siding {
   claim result.is_shared_at(site.clearance)
 
   // No foul that was found is left out, unless it's of a line that may be blocked.
-  claim result.limits
-    == limits.stopping_limits(site.room.span, site.fouls_of(none), site.vehicles.car.length)
+  claim result.limits == limits.stopping_limits(
+    site.room.span,
+    site.fouls_of(:protected_lines),
+    site.vehicles.car.length,
+  )
 
   claim if every zone in site.zones {
-    zone.allowed is none or zone.allowed is some(other) and site.may_block.has(other)
+    if zone.scope is :blockable_line(line) { site.may_block.has(line) }
   } {
     result.names_what_it_fouls(site.zones)
   }
@@ -138,9 +143,9 @@ pub fn Siding.new(site: Site, locomotives: Count, listed: [Train]) -> Siding {
     every other in standing.blocks { site.may_block.has(other) }
   }
 
-  // Each train is placed and judged by each allowed line's own fouls.
+  // Each train is placed and judged by each blockable line's own fouls.
   claim result.may_block
-    == site.may_block.map(line => Blockable { line, fouls: site.fouls_of(line) })
+    == site.may_block.map(line => Blockable { line, fouls: site.fouls_of(:blockable_line(line)) })
   claim result.standings == trains.stand_all(listed, result.limits, result.may_block, Spacing {
     chain: site.chain,
     vehicles: site.vehicles,

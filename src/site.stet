@@ -1,7 +1,7 @@
 // What the rest of the yard leaves for one siding: its room, and where a vehicle on it would foul.
 import ./blocking { Blockable }
 import ./fleet { Fleet }
-import ./fouling { Zone }
+import ./fouling { Scope, Zone }
 import ./geometry { Chain }
 import ./limits { Foul }
 import ./room { Room }
@@ -20,24 +20,24 @@ pub data Site {
 
 pub fn Site.all_fouls(self) -> List<Foul> { @zones.map(zone => zone.foul) }
 
-pub fn Site.fouls_of(self, allowed: Size?) -> List<Foul> {
+pub fn Site.fouls_of(self, scope: Scope) -> List<Foul> {
   claim every zone in @zones {
-    if zone.allowed == allowed { result.has(zone.foul) }
+    if zone.scope == scope { result.has(zone.foul) }
   }
 
   claim every foul in result {
-    @zones.any(zone => zone.allowed == allowed and zone.foul == foul)
+    @zones.any(zone => zone.scope == scope and zone.foul == foul)
   }
 
-  @zones.filter(zone => zone.allowed == allowed).map(zone => zone.foul)
+  @zones.filter(zone => zone.scope == scope).map(zone => zone.foul)
 }
 
 pub fn Site.stopping_limits(self) -> Span? {
-  limits.stopping_limits(@room.span, @fouls_of(none), @vehicles.car.length)
+  limits.stopping_limits(@room.span, @fouls_of(:protected_lines), @vehicles.car.length)
 }
 
 pub fn Site.blockable_tracks(self) -> List<Blockable> {
-  @may_block.map(line => Blockable { line, fouls: @fouls_of(line) })
+  @may_block.map(line => Blockable { line, fouls: @fouls_of(:blockable_line(line)) })
 }
 
 pub fn Site.spacing(self) -> Spacing {

@@ -70,15 +70,15 @@ pub fn Survey.new(take yard: Yard) -> Survey {
 
     if line.role is :siding(locomotives) {
       room = Room(yard, laid, network, index)
-      allowed = allowed_lines(yard, laid, line.name)
-      sidings.push(survey_siding(yard, laid, traffic, index, room, locomotives, allowed))
+      may_block = blockable_lines(yard, laid, line.name)
+      sidings.push(survey_siding(yard, laid, traffic, index, room, locomotives, may_block))
     }
   }
 
   Survey { yard, layout: laid, sidings }
 }
 
-fn allowed_lines(yard: Yard, laid: Layout, siding: Str) -> List<Size> {
+fn blockable_lines(yard: Yard, laid: Layout, siding: Str) -> List<Size> {
   claim every index in result {
     index < laid.lines.size and yard.permits.allows(siding, laid.lines[index].name)
   }
@@ -87,12 +87,12 @@ fn allowed_lines(yard: Yard, laid: Layout, siding: Str) -> List<Size> {
     if yard.permits.allows(siding, line.name) { result.has(index) }
   }
 
-  var allowed = List<Size>()
+  var may_block = List<Size>()
   for index, line in laid.lines {
-    if yard.permits.allows(siding, line.name) { allowed.push(index) }
+    if yard.permits.allows(siding, line.name) { may_block.push(index) }
   }
 
-  allowed
+  may_block
 }
 
 fn survey_siding(
@@ -102,27 +102,27 @@ fn survey_siding(
   line: Size,
   room: Room,
   locomotives: Count,
-  allowed: [Size],
+  may_block: [Size],
 ) -> Siding {
   // The limits hold for both kinds of vehicle, at the clearance that was listed.
-  claim result.avoids(traffic.fouling_zones(laid, line, yard.fleet.car, yard.clearance, allowed))
+  claim result.avoids(traffic.fouling_zones(laid, line, yard.fleet.car, yard.clearance, may_block))
   claim result.avoids(
-    traffic.fouling_zones(laid, line, yard.fleet.locomotive, yard.clearance, allowed)
+    traffic.fouling_zones(laid, line, yard.fleet.locomotive, yard.clearance, may_block)
   )
 
-  // So does a train that fits, with the allowed lines too, unless it names them.
+  // So does a train that fits, with the blockable lines too, unless it names them.
   claim result.names_what_it_fouls(
-    traffic.fouling_zones(laid, line, yard.fleet.car, yard.clearance, allowed)
+    traffic.fouling_zones(laid, line, yard.fleet.car, yard.clearance, may_block)
   )
   claim result.names_what_it_fouls(
-    traffic.fouling_zones(laid, line, yard.fleet.locomotive, yard.clearance, allowed)
+    traffic.fouling_zones(laid, line, yard.fleet.locomotive, yard.clearance, may_block)
   )
 
   vehicles = yard.fleet
-  zones = traffic.fouling_zones(laid, line, vehicles.car, yard.clearance, allowed)
-    + traffic.fouling_zones(laid, line, vehicles.locomotive, yard.clearance, allowed)
+  zones = traffic.fouling_zones(laid, line, vehicles.car, yard.clearance, may_block)
+    + traffic.fouling_zones(laid, line, vehicles.locomotive, yard.clearance, may_block)
   chain = laid.lines[line].chain
-  site = Site { line, chain, room, vehicles, clearance: yard.clearance, may_block: allowed, zones }
+  site = Site { line, chain, room, vehicles, clearance: yard.clearance, may_block, zones }
   Siding(site, locomotives, yard.trains_on(laid.lines[line].name))
 }
 
