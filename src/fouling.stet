@@ -98,6 +98,11 @@ fn Traffic.passage(self, index: Size, vehicle: Vehicle, from: F64, to: F64) -> P
   Passage { route: index, vehicle, from, to, sweep }
 }
 
+fn Traffic.midway(self, whole: Passage) -> Passage {
+  middle = (whole.from + whole.to) / 2.0
+  @passage(whole.route, whole.vehicle, middle, middle)
+}
+
 fn Traffic.halves(self, whole: Passage) -> [Passage; 2] {
   middle = (whole.from + whole.to) / 2.0
   [first, second] = whole.sweep.halves(@routes[whole.route].chain, whole.vehicle)
@@ -178,29 +183,12 @@ fn Search.scan(self, positions: Span, groups: [Group], edit zones: ZonesByScope)
   claim if @has_true_scopes(old zones) { @has_true_scopes(zones) }
 
   parked = @park(positions)
-  detail = F64(positions.length())
   var in_doubt = List<Group>()
   for group in groups {
-    if group.scope is :blockable_line(_)
-        and positions.length() <= bridged_distance
-        and @plainly_fouled(positions, group.passages) is some(fouled) {
-      @add_zone(edit zones, positions, fouled)
-      continue
-    }
-
-    var nearby = List<Passage>()
-    for passage in group.passages {
-      @keep_nearby(parked, passage, max(detail, kept_length), edit nearby)
-    }
-
-    suspect = @find_conflict(parked, nearby, detail) else continue
-    if positions.length() <= resolution {
-      @add_zone(edit zones, positions, suspect)
-    } else if positions.length() <= bridged_distance
-        and @fouled_from_both_ends(positions, nearby) is some(fouled) {
-      @add_zone(edit zones, positions, fouled)
-    } else {
-      in_doubt.push(Group { scope: group.scope, passages: nearby })
+    match @examine(positions, parked, group) {
+      :clear => {}
+      :fouled(passage) => @add_zone(edit zones, positions, passage)
+      :in_doubt(nearby) => in_doubt.push(Group { scope: group.scope, passages: nearby })
     }
   }
 
@@ -208,6 +196,50 @@ fn Search.scan(self, positions: Span, groups: [Group], edit zones: ZonesByScope)
   middle = positions.start + positions.length().div(2, :down)
   @scan(Span { start: positions.start, end: middle }, in_doubt, edit zones)
   @scan(Span { start: middle, end: positions.end }, in_doubt, edit zones)
+}
+
+// What's known about one group, for a range of positions.
+type Finding =
+  | clear
+  | fouled(Passage)                  // All of the range counts as fouling this.
+  | in_doubt(nearby: List<Passage>)  // Its halves have to be tried against these.
+
+// Any number of blockable lines can be fouled at once, and a guess settles those about three times
+// as fast. A protected line is never guessed, since a close-up shows the vehicle that's found.
+fn Search.examine(self, positions: Span, parked: Parked, group: Group) -> Finding {
+  match group.scope {
+    :protected_lines => @look_closely(positions, parked, group.passages)
+    :blockable_line(_) =>
+      @guess(positions, group.passages) else @look_closely(positions, parked, group.passages)
+  }
+}
+
+fn Search.look_closely(self, positions: Span, parked: Parked, passages: [Passage]) -> Finding {
+  detail = F64(positions.length())
+  var nearby = List<Passage>()
+  for passage in passages {
+    @keep_nearby(parked, passage, max(detail, kept_length), edit nearby)
+  }
+
+  suspect = @find_conflict(parked, nearby, detail) else return :clear
+  if positions.length() <= resolution { return :fouled(suspect) }
+  if @ends_to_bridge(positions) is some(ends) and @fouled_from_both(ends, nearby) is some(fouled) {
+    return :fouled(fouled)
+  }
+
+  :in_doubt(nearby)
+}
+
+// Tries to bridge the range with just the vehicle that's midway along each passage.
+fn Search.guess(self, positions: Span, passages: [Passage]) -> Finding? {
+  ends = try @ends_to_bridge(positions)
+  for passage in passages {
+    if @fouled_from_both(ends, [@traffic.midway(passage)]) is some(fouled) {
+      return :fouled(fouled)
+    }
+  }
+
+  none
 }
 
 // The parked vehicle, anywhere in a range. As in a Passage, the positions are of its middle.
@@ -249,26 +281,19 @@ fn Search.find_conflict(self, parked: Parked, passages: [Passage], detail: F64) 
   none
 }
 
-fn Search.fouled_from_both_ends(self, positions: Span, passages: [Passage]) -> Passage? {
+// Returns the vehicle at each end of the range, or none if that's too long to bridge.
+fn Search.ends_to_bridge(self, positions: Span) -> [Parked; 2]? {
+  if positions.length() > bridged_distance { return none }
   first = @park(Span { start: positions.start, end: positions.start })
   last = @park(Span { start: positions.end, end: positions.end })
+  [first, last]
+}
+
+fn Search.fouled_from_both(self, ends: [Parked; 2], passages: [Passage]) -> Passage? {
+  [first, last] = ends
   for (one, other) in [(last, first), (first, last)] {
     fouled = try @find_conflict(one, passages, 0.0)
     if @may_conflict(other, fouled) { return fouled }
-  }
-
-  none
-}
-
-// Like `fouled_from_both_ends`, but it only tries the middle of each passage. Any number of allowed
-// lines can be fouled at once, and no close-up shows the vehicle that's found, so this goes first.
-fn Search.plainly_fouled(self, positions: Span, passages: [Passage]) -> Passage? {
-  first = @park(Span { start: positions.start, end: positions.start })
-  last = @park(Span { start: positions.end, end: positions.end })
-  for passage in passages {
-    middle = (passage.from + passage.to) / 2.0
-    passing = @traffic.passage(passage.route, passage.vehicle, middle, middle)
-    if @may_conflict(first, passing) and @may_conflict(last, passing) { return passing }
   }
 
   none
