@@ -88,9 +88,9 @@ pub fn Chain.part(self, from: F64, to: F64) -> List<Segment> {
   found
 }
 
-// How much a part of a chain differs from one straight line. `step` and `kink` add up the small
-// misses, in position and in heading, where its segments meet.
-pub data Unevenness { max_curvature: F64, step: F64 = 0.0, kink: F64 = 0.0 }
+// How much a part of a chain differs from one straight line. Where two segments barely meet there's
+// a small miss, in position and in heading. These add up all of the part's misses.
+pub data Unevenness { max_curvature: F64, position_miss: F64 = 0.0, heading_miss: F64 = 0.0 }
 
 pub fn Chain.unevenness(self, from: F64, to: F64) -> Unevenness {
   first = @index_at(from)
@@ -99,8 +99,8 @@ pub fn Chain.unevenness(self, from: F64, to: F64) -> Unevenness {
     before = @segments[index - 1].end()
     segment = @segments[index]
     found.max_curvature = max(found.max_curvature, segment.curvature.abs())
-    found.step += (segment.start.point - before.point).length()
-    found.kink += normal_angle(segment.start.heading - before.heading).abs()
+    found.position_miss += (segment.start.point - before.point).length()
+    found.heading_miss += normal_angle(segment.start.heading - before.heading).abs()
   }
 
   found

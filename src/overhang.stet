@@ -3,7 +3,7 @@
 // middle.
 import vectors { vec2 }
 import ./fleet { Vehicle }
-import ./geometry { Chain, Point }
+import ./geometry { Chain, Point, Unevenness }
 import ./rectangle { Rectangle }
 
 // Each round cuts the error by a factor of 7 or more, since no radius is less than a bogie spacing.
@@ -12,6 +12,9 @@ const max_rounds = 10
 // The search for fouls ends with ranges shorter than this, so their bounds have to be tight.
 const short_range = 0.025
 const tiny_steps = 100
+
+// Anything less is only the rounding of floats.
+const least_miss = 1e-6
 
 pub fn body_at(chain: Chain, vehicle: Vehicle, position: F64) -> Rectangle {
   // The bogies are a fixed distance apart in a straight line, so they're further apart by rail.
@@ -82,31 +85,42 @@ fn sweep_between(
 ) -> Sweep {
   [first, last] = ends
   axis = (first.axis + last.axis).normalize() else first.axis
-  stray = max_stray(chain, vehicle, from, to)
+  ride = Ride(chain, vehicle, from, to)
+  stray = ride.max_stray()
   margin = stray.at(first.half_size.length())
 
-  // A bogie's jump over a miss doesn't shrink with the range, so there the vehicle is followed in
-  // tiny steps. Apart from the jump, no corner moves twice as far as the vehicle does. If both
-  // bogies jump, the steps might skip what's between the two, so the wider bounds have to do.
-  step = (to - from) / F64(tiny_steps)
-  is_followed = to - from < short_range
-    and margin > 2.0 * step
-    and jumps(chain, vehicle, from, to).any(jump => jump < 1e-6)
-  bounds = if is_followed {
-    var corners = List<Point>()
-    for index in 0..=tiny_steps {
-      corners.extend(body_at(chain, vehicle, from + step * F64(index)).corners())
-    }
-
-    Rectangle.around(corners, axis).grown(2.0 * step)
+  // The margin for a miss doesn't shrink with the range, so over a short one, tiny steps can be
+  // tighter. If both bogies cross a miss, the steps might skip what's between the two crossings.
+  are_steps_tighter = to - from < short_range and margin > step_margin(from, to)
+  bounds = if are_steps_tighter and not ride.both_bogies_cross_a_miss() {
+    bounds_by_steps(chain, vehicle, from, to, axis)
   } else {
-    [a, b, c, d] = first.corners()
-    [e, f, g, h] = last.corners()
-    Rectangle.around([a, b, c, d, e, f, g, h], axis).grown(margin)
+    bounds_by_ends(ends, margin, axis)
   }
 
   Sweep { bounds, from, to, ends, stray }
 }
+
+// `margin` is how far a corner can stray on its way from one end to the other.
+fn bounds_by_ends(ends: [Rectangle; 2], margin: F64, axis: Point) -> Rectangle {
+  [a, b, c, d] = ends[0].corners()
+  [e, f, g, h] = ends[1].corners()
+  Rectangle.around([a, b, c, d, e, f, g, h], axis).grown(margin)
+}
+
+fn bounds_by_steps(chain: Chain, vehicle: Vehicle, from: F64, to: F64, axis: Point) -> Rectangle {
+  var corners = List<Point>()
+  for index in 0..=tiny_steps {
+    corners.extend(body_at(chain, vehicle, from + step_length(from, to) * F64(index)).corners())
+  }
+
+  Rectangle.around(corners, axis).grown(step_margin(from, to))
+}
+
+fn step_length(from: F64, to: F64) -> F64 { (to - from) / F64(tiny_steps) }
+
+// Except as a bogie crosses a miss, no corner moves twice as far as the vehicle does.
+fn step_margin(from: F64, to: F64) -> F64 { 2.0 * step_length(from, to) }
 
 // This is false only if the two keep the clearance, wherever each is in its range.
 pub fn Sweep.may_be_closer_than(self, clearance: F64, other: Sweep) -> Bool {
@@ -137,30 +151,48 @@ data Stray { at_middle: F64, per_meter: F64 }
 
 fn Stray.at(self, arm: F64) -> F64 { @at_middle + @per_meter * arm }
 
+// What a vehicle's bogies run over while it moves `distance` meters.
+data Ride {
+  distance: F64,
+  bogie_spacing: F64,
+  track: Unevenness,
+
+  // The misses in position that each bogie crosses. One that stays between them moves nothing.
+  rear_miss: F64 = 0.0,
+  front_miss: F64 = 0.0,
+}
+
+fn Ride.new(chain: Chain, vehicle: Vehicle, from: F64, to: F64) -> Ride {
+  spacing = F64(vehicle.bogie_spacing)
+  track = chain.unevenness(from - spacing, to + spacing)
+  smooth = Ride { distance: to - from, bogie_spacing: spacing, track }
+  if track.position_miss == 0.0 or from == to { return smooth }
+
+  // Each bogie is about this far from the middle, by rail. The arc is up to 5% over its chord.
+  least = spacing / 2.0 - track.position_miss
+  arc_ratio = 1.0 + (track.max_curvature * spacing).powi(2) / 20.0
+  most = spacing / 2.0 * arc_ratio + track.position_miss
+  Ride {
+    ..smooth,
+    rear_miss: chain.unevenness(from - most, to - least).position_miss,
+    front_miss: chain.unevenness(from + least, to + most).position_miss,
+  }
+}
+
+fn Ride.both_bogies_cross_a_miss(self) -> Bool {
+  @rear_miss >= least_miss and @front_miss >= least_miss
+}
+
 // A path of length h strays by at most h² / 8 times its second derivative. With a curvature of k,
 // the body's middle adds about k to that derivative. The body turns at a rate of up to k, which
 // changes by up to 2k over one bogie spacing, and both act on the arm. Those terms hold for gentle
 // curves, so they're doubled to cover the tightest.
-fn max_stray(chain: Chain, vehicle: Vehicle, from: F64, to: F64) -> Stray {
-  spacing = F64(vehicle.bogie_spacing)
-  track = chain.unevenness(from - spacing, to + spacing)
-  curvature = track.max_curvature
-  bend = curvature * (to - from).powi(2) / 8.0
-  misses = track.kink * (to - from) + jumps(chain, vehicle, from, to).sum()
+fn Ride.max_stray(self) -> Stray {
+  curvature = @track.max_curvature
+  bend = curvature * @distance.powi(2) / 8.0
+  misses = @track.heading_miss * @distance + (@rear_miss + @front_miss)
   Stray {
     at_middle: 2.0 * (bend + misses),
-    per_meter: 2.0 * (bend * (curvature + 2.0 / spacing) + misses / spacing),
+    per_meter: 2.0 * (bend * (curvature + 2.0 / @bogie_spacing) + misses / @bogie_spacing),
   }
-}
-
-// Returns the misses in position that each bogie crosses. One that's between them moves nothing.
-fn jumps(chain: Chain, vehicle: Vehicle, from: F64, to: F64) -> [F64; 2] {
-  spacing = F64(vehicle.bogie_spacing)
-  track = chain.unevenness(from - spacing, to + spacing)
-  if track.step == 0.0 or from == to { return [0.0, 0.0] }
-
-  // Each bogie is about this far from the middle, by rail. The arc is up to 5% over its chord.
-  least = spacing / 2.0 - track.step
-  most = spacing / 2.0 * (1.0 + (track.max_curvature * spacing).powi(2) / 20.0) + track.step
-  [chain.unevenness(from - most, to - least).step, chain.unevenness(from + least, to + most).step]
 }

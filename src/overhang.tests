@@ -76,7 +76,7 @@ fn check_crossing(before: Part, after: Part, width: Short, bogie_spacing: Short)
         .flat_map(body => copy body.corners()[..])
       expect corners.all(corner => bounds.distance_to(corner) < 1e-5)
 
-      // Between two jumps that come almost at once, the vehicle swings out unseen by these samples.
+      // If both bogies cross a miss almost at once, the vehicle swings out unseen by these samples.
       if before.is_misaligned and after.is_misaligned and before.length == bogie_spacing {
         continue
       }

@@ -15,7 +15,7 @@ test "a loop's route begins and ends on the main line" {
 test "a route has no jump and no reversal" {
   for route in routes_of(each(passing_loop, balloon)) {
     found = route.chain.unevenness(0.0, route.chain.length())
-    expect found.step < 0.002 and found.kink < 1e-9
+    expect found.position_miss < 0.002 and found.heading_miss < 1e-9
   }
 }
 
