@@ -6,24 +6,22 @@ import ./rectangle { Rectangle }
 import ./units { Meters, Span }
 
 // Vehicles that stand coupled together, with any locomotives first. It's a train, or part of one.
-pub type Cut { pub readonly locomotives: Int, cars: Int, pub readonly span: Span }
+pub type Cut { pub readonly count: Int, pub readonly locomotives: Int, pub readonly span: Span }
 
 pub fn Cut.new(locomotives: Int, cars: Int, start: Meters, vehicles: Fleet) -> Cut {
   length = vehicles.locomotive.length * locomotives + vehicles.car.length * cars
-  Cut { locomotives, cars, span: Span { start, end: start + length } }
+  Cut { count: locomotives + cars, locomotives, span: Span { start, end: start + length } }
 }
-
-pub fn Cut.count(self) -> Int { @locomotives + @cars }
 
 // Returns the first `count` vehicles, and the rest.
 pub fn Cut.split(self, count: Int, vehicles: Fleet) -> (Cut, Cut) {
-  require 0 <= count <= @count()
+  require 0 <= count <= @count
 
   locomotives = min(count, @locomotives)
   front = Cut(locomotives, count - locomotives, @span.start, vehicles)
   rear = Cut {
-    locomotives: @locomotives - front.locomotives,
-    cars: @cars - front.cars,
+    count: @count - count,
+    locomotives: @locomotives - locomotives,
     span: Span { start: front.span.end, end: @span.end },
   }
 
@@ -33,7 +31,7 @@ pub fn Cut.split(self, count: Int, vehicles: Fleet) -> (Cut, Cut) {
 pub data PlacedVehicle { vehicle: Vehicle, is_locomotive: Bool, span: Span }
 
 pub fn Cut.vehicle(self, index: Int, vehicles: Fleet) -> PlacedVehicle {
-  require 0 <= index < @count()
+  require 0 <= index < @count
 
   (_, rest) = @split(index, vehicles)
   is_locomotive = rest.locomotives > 0

@@ -19,10 +19,10 @@ test "splitting a cut moves and loses none of its vehicles" {
   whole = Cut(2, 3, 40, sample_fleet)
   count = each(0..=5)
   (front, rear) = whole.split(count, sample_fleet)
-  expect front.count() == count and vehicles_of(front) + vehicles_of(rear) == vehicles_of(whole)
+  expect front.count == count and vehicles_of(front) + vehicles_of(rear) == vehicles_of(whole)
   expect (front.span.start, front.span.end, rear.span.end) == (40, rear.span.start, 117)
 }
 
 fn vehicles_of(cut: Cut) -> List<PlacedVehicle> {
-  List.filled_by(cut.count(), index => cut.vehicle(index, sample_fleet))
+  List.filled_by(cut.count, index => cut.vehicle(index, sample_fleet))
 }

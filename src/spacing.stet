@@ -35,20 +35,22 @@ fn Spacing.reach(self) -> Meters { (@longest() * 2 + @clearance) * 2 }
 
 fn Spacing.longest(self) -> Meters { max(@vehicles.car.length, @vehicles.locomotive.length) }
 
-// Halves the cuts until they're plainly apart, or are one vehicle each. No corner is further from a
-// cut's middle than half of its length and half of a vehicle's.
+// Halves the longer cut until the two are plainly apart, or are one vehicle each.
 fn Spacing.are_close(self, one: Cut, other: Cut) -> Bool {
-  if one.count() < other.count() { return @are_close(other, one) }
-  apart =
-    (@chain.pose_at(one.span.middle()).point - @chain.pose_at(other.span.middle()).point).length()
-  lengths = F64(one.span.length() + other.span.length())
-  if apart >= lengths / 2.0 + F64(@longest() + @clearance) { return false }
-  if one.count() == 1 {
+  if @are_plainly_apart(one.span, other.span) { return false }
+  (longer, shorter) = if one.count < other.count { (other, one) } else { (one, other) }
+  if longer.count == 1 {
     body = one.vehicle(0, @vehicles).outline(@chain)
     other_body = other.vehicle(0, @vehicles).outline(@chain)
     return body.is_closer_than(F64(@clearance) - rounding_allowance, other_body)
   }
 
-  (front, rear) = one.split(one.count() / 2, @vehicles)
-  @are_close(front, other) or @are_close(rear, other)
+  (front, rear) = longer.split(longer.count / 2, @vehicles)
+  @are_close(front, shorter) or @are_close(rear, shorter)
+}
+
+// No corner is further from a cut's middle than half of its length and half of a vehicle's.
+fn Spacing.are_plainly_apart(self, one: Span, other: Span) -> Bool {
+  apart = (@chain.pose_at(one.middle()).point - @chain.pose_at(other.middle()).point).length()
+  apart >= F64(one.length() + other.length()) / 2.0 + F64(@longest() + @clearance)
 }

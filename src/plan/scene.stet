@@ -137,7 +137,7 @@ fn train_bodies(siding: Siding, chain: Chain, vehicles: Fleet) -> List<Body> {
   var drawn = List<Body>()
   for standing in siding.standings {
     cut = standing.cut(vehicles)
-    for index in 0..cut.count() {
+    for index in 0..cut.count {
       placed = cut.vehicle(index, vehicles)
       if placed.span.end <= rails.start or placed.span.start >= rails.end { continue }
       drawn.push(Body { shape: placed.outline(chain), class: class_of(placed, siding.limits) })
