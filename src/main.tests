@@ -4,7 +4,7 @@ import server/scenarios {
   CommandResult, read_file, read_file_bytes, run_command, start_command, write_file,
 }
 import ./samples {
-  faulty, iron_ore_settings, loadout, mulga_flat, passing_loop, settings, tiny_loops,
+  crossing_loop, faulty, iron_ore_settings, loadout, mulga_flat, passing_loop, settings, tiny_loops,
 }
 
 pub const loop_yard: Text = "yard Crossing\n{settings}\n{passing_loop}\n"
@@ -88,6 +88,22 @@ test "a train gets a verdict, and exits with 1 if it doesn't fit" with scenarios
   with_tool(() => {
     outcome = run_command("-", input: "{loop_yard}train Ore on Loop locomotives 2 {consist}")
     expect outcome.exit_code == exit_code and outcome.stdout.ends_with("  {verdict}\n")
+  })
+}
+
+const readme: Str = embed "../README.md"
+
+fn readme_shows(text: Str) -> Bool {
+  indented = text.lines().map(line => Text("    {line}".trim_end()))
+  readme.contains("\n\n{indented.join("\n")}\n\n")
+}
+
+test "the first example runs as README.md shows it" with scenarios {
+  with_tool(() => {
+    write_file("crossing-loop.yard", crossing_loop)
+    outcome = run_command("crossing-loop.yard --svg plan.svg")
+    expect outcome.exit_code == 0 and read_file("plan.svg") is not none
+    expect readme_shows(crossing_loop) and readme_shows(outcome.stdout)
   })
 }
 

@@ -27,6 +27,7 @@ pub const iron_ore_settings = """
 
 pub fn yard_of(tracks: Str) -> Yard { yard_file.parse("{settings}\n{tracks}") }
 
+pub const crossing_loop: Str = embed "../examples/crossing-loop.yard"
 pub const mulga_flat: Str = embed "../examples/mulga-flat.yard"
 pub const loadout: Str = embed "../examples/loadout.yard"
 
