@@ -37,6 +37,12 @@ pub fn Site.stopping_limits(self) -> Span? {
 }
 
 pub fn Site.blockable_tracks(self) -> List<Blockable> {
+  claim every zone in @zones {
+    if zone.scope is :blockable_line(line) and @may_block.has(line) {
+      any track in result { track.line == line and track.fouls.has(zone.foul) }
+    }
+  }
+
   @may_block.map(line => Blockable { line, fouls: @fouls_of(:blockable_line(line)) })
 }
 

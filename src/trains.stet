@@ -157,6 +157,14 @@ pub fn stand_all(
     }
   }
 
+  // Those that fit keep clear of the rest, and each has to spare what they all leave.
+  claim are_apart(result, spacing.clearance)
+  claim every standing in result {
+    if standing.verdict is :fits(spare) {
+      limits is some(span) and spare == span.end - span.start - fitting_length(result)
+    }
+  }
+
   alone = listed.map(train => stand(train, spacing.vehicles, limits, tracks))
   share(alone, limits.map(span => span.length()) else 0, spacing)
 }
